@@ -4,6 +4,9 @@
 // A pitch is counted in hundredths of a hertz, so that the rules about it are exact.
 pub const hertz = 100
 
+// Every fish's pitch is well inside these bounds.
+pub type Pitch = Int where 0 <= it <= 1000 * hertz
+
 pub const top_note = 6
 
 // A note is known by its place in the stack, from the bottom.

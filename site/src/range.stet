@@ -2,7 +2,7 @@
 import ./chord { Note, hertz, letter_of, pitch_of, top_note }
 
 // A range runs this far past its outermost notes.
-pub const margin = 4 * hertz
+pub const margin = 3 * hertz
 
 // A range covers two or three notes.
 pub data Range { lowest: Note, highest: Note } where 1 <= highest - lowest <= 2

@@ -5,9 +5,9 @@ fn labels(first: Range, second: Range) -> List<Text> {
   forecast(first, second).map(range => range.label())
 }
 
-test "a range runs 4 Hz past its notes" {
-  expect c_to_e.holds(260_00) and c_to_e.holds(334_00)
-  expect not c_to_e.holds(259_99) and not c_to_e.holds(334_01)
+test "a range runs 3 Hz past its notes" {
+  expect c_to_e.holds(261_00) and c_to_e.holds(333_00)
+  expect not c_to_e.holds(260_99) and not c_to_e.holds(333_01)
 }
 
 test "a fry takes its place from one parent and its width from the other" {

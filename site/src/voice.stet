@@ -1,0 +1,150 @@
+// One fish's hum, and how it answers the signals that reach it. A voice knows nothing else about
+// the tank, so nothing else can move it.
+import ./chord { Note, Pitch, hertz, pitch_of }
+import ./range { Range, margin }
+
+pub const ticks_a_second = 60
+
+// A strong signal that's closer in pitch than this blurs a fish's senses.
+pub const jam_width = 12 * hertz
+
+// How far a pitch moves in a tick, between notes and beside one.
+pub const slide_step = 60
+const lean_step = 12
+
+// How many ticks a fish puts up with a shared note, at the least, if it has no clear one to go to.
+const least_patience = 150
+
+// With a clear note to go to, its patience runs out this many times faster.
+const eagerness = 3
+
+// Another fish's hum, as it arrives.
+pub data Signal { sender: Int, pitch: Pitch, is_strong: Bool }
+
+// Each fish holds its notes a few hundredths of a hertz off true. Without that, two far-apart fish
+// on one note could cancel each other out for good.
+pub type Accent = Int where -6 <= it <= 6
+
+// A random number, which keeps two fish from always doing the same thing at once.
+pub type Whim = Int where 0 <= it < least_patience
+
+pub type Voice {
+  pub readonly range: Range,
+  pub readonly pitch: Pitch,
+  // The note that the fish is on, or is sliding to.
+  pub readonly note: Note,
+  pub readonly is_chirping: Bool = false,
+  accent: Accent,
+  patience: Int = least_patience,
+}
+  claim @range.holds(@pitch)
+  claim @range.has_note(@note)
+
+// A new fish starts on its lowest note.
+pub fn Voice.new(range: Range, accent: Accent) -> Voice {
+  claim result.range == range
+
+  Voice { range, accent, note: range.lowest, pitch: pitch_of(range.lowest) + accent }
+}
+
+// The pitch in the water. A chirp is a quick leap to the next note and back.
+pub fn Voice.sounding(self) -> Int {
+  claim @range.holds(result)
+  claim if not @is_chirping { result == @pitch }
+
+  if not @is_chirping { return @pitch }
+  pitch_of(if @note < @range.highest { @note + 1 } else { @note - 1 })
+}
+
+pub fn Voice.is_on_note(self) -> Bool { (@pitch - pitch_of(@note)).abs() <= margin }
+
+pub fn Voice.is_jammed_by(self, signal: Signal) -> Bool {
+  signal.is_strong and (signal.pitch - @pitch).abs() < jam_width
+}
+
+// The signal that jams this voice worst, if any does.
+pub fn Voice.jammer(self, heard: [Signal]) -> Signal? {
+  heard.filter(signal => @is_jammed_by(signal)).min_by(signal => (signal.pitch - @pitch).abs())
+}
+
+// The voice one tick later. It chirps if it hears the fish that `calls_to` names.
+pub fn Voice.after(self, heard: [Signal], whim: Whim, calls_to: Int? = none) -> Voice {
+  claim result.range == @range
+  claim if heard.is_empty() { result.pitch == @pitch and not result.is_chirping }
+  claim result.is_chirping == (any signal in heard { calls_to == signal.sender })
+
+  // A pitch slides, and never jumps.
+  claim (result.pitch - @pitch).abs() <= slide_step
+
+  var next = Voice { ..self, is_chirping: heard.any(signal => calls_to == signal.sender) }
+  if heard.is_empty() { return next }
+
+  next.choose_note(heard, whim)
+  next.glide(next.aim(heard, whim))
+  next
+}
+
+fn is_taken(note: Note, heard: [Signal]) -> Bool {
+  heard.any(signal => signal.is_strong and (signal.pitch - pitch_of(note)).abs() <= margin)
+}
+
+fn Voice.nearest_clear_note(self, heard: [Signal]) -> Note? {
+  claim if result is some(note) { @range.has_note(note) and not is_taken(note, heard) }
+
+  notes: List<Note> = [@range.lowest, @range.lowest + 1, @range.highest]
+  notes.filter(note => not is_taken(note, heard)).min_by(note => (pitch_of(note) - @pitch).abs())
+}
+
+// A fish that has to share its note soon leaves for a clear one. If there's none, it waits longer,
+// and then tries its next note anyway, since whoever is there may have somewhere else to go.
+fn Voice.choose_note(edit self, heard: [Signal], whim: Whim) {
+  if not is_taken(@note, heard) {
+    @patience = least_patience + whim
+    return
+  }
+
+  clear = @nearest_clear_note(heard)
+  if clear is not none { @patience -= eagerness } else if @is_on_note() { @patience -= 1 }
+  if @patience > 0 { return }
+
+  @note = clear else (if @note < @range.highest { @note + 1 } else { @range.lowest })
+
+  // A newcomer outwaits the fish that it finds there. Otherwise it would only bounce back.
+  @patience = 2 * least_patience + whim
+}
+
+// Where the pitch is heading. While a fish shares a note, it leans away from the other, and the two
+// throb.
+fn Voice.aim(self, heard: [Signal], whim: Whim) -> Int {
+  claim @range.holds(result)
+
+  center = pitch_of(@note)
+  if @is_on_note() and @jammer(heard) is some(other) {
+    leans_up = if other.pitch == @pitch { whim % 2 == 0 } else { @pitch > other.pitch }
+    return if leans_up { center + margin } else { center - margin }
+  }
+
+  center + @accent
+}
+
+fn Voice.glide(edit self, aim: Int) {
+  require @range.holds(aim)
+
+  step = if @is_on_note() { lean_step } else { slide_step }
+  @pitch = aim.clamp(@pitch - step, @pitch + step)
+}
+
+// A fish that keeps its note never leans toward the fish that jams it worst.
+pub proof fn leans_away(voice: Voice, heard: [Signal], whim: Whim) {
+  spec next = voice.after(heard, whim)
+  claim if voice.is_on_note() and next.note == voice.note and voice.jammer(heard) is some(other) {
+    (next.pitch - other.pitch).abs() >= (voice.pitch - other.pitch).abs()
+  }
+}
+
+// A fish that's in tune, and that nobody jams, is left in peace.
+pub proof fn stays_put(voice: Voice, heard: [Signal], whim: Whim) {
+  require voice.pitch == pitch_of(voice.note) + voice.accent
+  require every signal in heard { not voice.is_jammed_by(signal) }
+  claim voice.after(heard, whim).pitch == voice.pitch
+}
