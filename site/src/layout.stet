@@ -1,0 +1,156 @@
+// The shelters and feeders that hang in the tank, and how far a signal carries among them.
+import ./point { Point }
+
+pub const width = 1000.0
+pub const height = 580.0
+
+// Things hang between the surface and the gravel.
+const ceiling = 30.0
+const floor = 540.0
+
+pub const shelter_radius = 78.0
+pub const feeder_radius = 46.0
+
+// In open water, a signal is strong enough to jam this far, and can be sensed a good way further.
+pub const strong_reach = 280.0
+pub const faint_reach = 520.0
+
+// Through a shelter's wall, a signal is never strong, and carries only this far.
+pub const muffled_reach = 300.0
+
+pub const shelter_names: List<Text> = ["Moss", "Reed", "Fern", "Root", "Clay"]
+pub const feeder_names: List<Text> = ["Worms", "Shrimp", "Daphnia"]
+
+pub type Reach = silent | faint | strong
+pub type Piece = shelter(Int) | feeder(Int)
+
+pub fn Piece.radius(self) -> F64 {
+  if self is :shelter(_) { shelter_radius } else { feeder_radius }
+}
+
+pub fn Piece.title(self) -> Text {
+  match self {
+    :shelter(index) => "{shelter_names[index]} shelter"
+    :feeder(index) => "{feeder_names[index]} feeder"
+  }
+}
+
+pub type Layout { pub readonly shelters: List<Point>, pub readonly feeders: List<Point> }
+  claim 1 <= @shelters.size <= shelter_names.size
+  claim 1 <= @feeders.size <= feeder_names.size
+
+pub fn Layout.new() -> Layout {
+  claim result.shelters.size == 2
+
+  Layout {
+    shelters: [Point { x: 310.0, y: 370.0 }, Point { x: 690.0, y: 340.0 }],
+    feeders: [Point { x: 160.0, y: 160.0 }, Point { x: 850.0, y: 150.0 }],
+  }
+}
+
+// How well a signal that starts at one point arrives at another.
+pub fn Layout.reach(self, from: Point, to: Point) -> Reach {
+  claim if from.distance_to(to) > faint_reach { result == :silent }
+  claim (result == :strong) == (from.distance_to(to) <= strong_reach and not @has_wall(from, to))
+
+  distance = from.distance_to(to)
+  if @has_wall(from, to) {
+    return if distance <= muffled_reach { :faint } else { :silent }
+  }
+
+  if distance <= strong_reach {
+    :strong
+  } else if distance <= faint_reach {
+    :faint
+  } else {
+    :silent
+  }
+}
+
+// Whether the straight path between two points goes into, out of or through a shelter.
+pub fn Layout.has_wall(self, from: Point, to: Point) -> Bool {
+  @shelters.any(center => {
+    are_both_inside = max(center.distance_to(from), center.distance_to(to)) < shelter_radius
+    not are_both_inside and center.distance_to_path(from, to) < shelter_radius
+  })
+}
+
+// A shelter's fish eat at the feeder that's nearest to it.
+pub fn Layout.feeder_for(self, shelter: Int) -> Int {
+  var nearest = 0
+  for index, feeder in @feeders {
+    home = @shelters[shelter]
+    if home.distance_to(feeder) < home.distance_to(@feeders[nearest]) { nearest = index }
+  }
+
+  nearest
+}
+
+pub fn Layout.pieces(self) -> List<Piece> {
+  List.filled_by(@shelters.size, index => Piece.shelter(index))
+    + List.filled_by(@feeders.size, index => Piece.feeder(index))
+}
+
+pub fn Layout.place_of(self, piece: Piece) -> Point {
+  match piece {
+    :shelter(index) => @shelters[index]
+    :feeder(index) => @feeders[index]
+  }
+}
+
+pub fn Layout.piece_at(self, point: Point) -> Piece? {
+  @pieces().first_where(piece => @place_of(piece).distance_to(point) <= piece.radius())
+}
+
+// Moves a piece as near to `wanted` as the glass allows. It stays put if another is in the way.
+pub fn Layout.move(edit self, piece: Piece, wanted: Point) {
+  claim @shelters.size == old @shelters.size and @feeders.size == old @feeders.size
+
+  place = inside_glass(piece, wanted)
+  if @room_for(piece, place) < 0.0 { return }
+  match piece {
+    :shelter(index) => @shelters[index] = place
+    :feeder(index) => @feeders[index] = place
+  }
+}
+
+// These two hang a new piece in the emptiest part of the tank, and return false if they can't.
+pub fn Layout.add_shelter(edit self) -> Bool {
+  claim @shelters.size >= old @shelters.size
+
+  if @shelters.size == shelter_names.size { return false }
+  @shelters.push(@emptiest_place(:shelter(@shelters.size)) else return false)
+  true
+}
+
+pub fn Layout.add_feeder(edit self) -> Bool {
+  claim @shelters.size == old @shelters.size
+
+  if @feeders.size == feeder_names.size { return false }
+  @feeders.push(@emptiest_place(:feeder(@feeders.size)) else return false)
+  true
+}
+
+fn inside_glass(piece: Piece, wanted: Point) -> Point {
+  // Fish circle a feeder, so it needs as much water round it as a shelter does.
+  edge = shelter_radius + (if piece is :feeder(_) { 12.0 } else { 4.0 })
+  Point { x: wanted.x.clamp(edge, width - edge), y: wanted.y.clamp(ceiling + edge, floor - edge) }
+}
+
+// The gap that a piece would leave at this place to the nearest other. It's negative if they
+// overlap.
+fn Layout.room_for(self, piece: Piece, place: Point) -> F64 {
+  others = @pieces().filter(other => other != piece)
+  gaps = others.map(other => @place_of(other).distance_to(place) - other.radius() - piece.radius())
+  gaps.min() else width
+}
+
+fn Layout.emptiest_place(self, piece: Piece) -> Point? {
+  var places = List<Point>()
+  for x in 100..=900 by 20 {
+    for y in 120..=440 by 20 { places.push(Point { x: F64(x), y: F64(y) }) }
+  }
+
+  best = try places.max_by(place => @room_for(piece, place))
+  if @room_for(piece, best) < 0.0 { none } else { best }
+}
