@@ -8,8 +8,8 @@ pub const height = 580.0
 const ceiling = 30.0
 const floor = 540.0
 
-pub const shelter_radius = 78.0
-pub const feeder_radius = 46.0
+// A shelter is this large, and a feeder needs as much clear water round it for the fish that eat.
+pub const radius = 78.0
 
 // In open water, a signal is strong enough to jam this far, and can be sensed a good way further.
 pub const strong_reach = 280.0
@@ -23,10 +23,6 @@ pub const feeder_names: List<Text> = ["Worms", "Shrimp", "Daphnia"]
 
 pub type Reach = silent | faint | strong
 pub type Piece = shelter(Int) | feeder(Int)
-
-pub fn Piece.radius(self) -> F64 {
-  if self is :shelter(_) { shelter_radius } else { feeder_radius }
-}
 
 pub fn Piece.title(self) -> Text {
   match self {
@@ -70,8 +66,8 @@ pub fn Layout.reach(self, from: Point, to: Point) -> Reach {
 // Whether the straight path between two points goes into, out of or through a shelter.
 pub fn Layout.has_wall(self, from: Point, to: Point) -> Bool {
   @shelters.any(center => {
-    are_both_inside = max(center.distance_to(from), center.distance_to(to)) < shelter_radius
-    not are_both_inside and center.distance_to_path(from, to) < shelter_radius
+    are_both_inside = max(center.distance_to(from), center.distance_to(to)) < radius
+    not are_both_inside and center.distance_to_path(from, to) < radius
   })
 }
 
@@ -99,14 +95,14 @@ pub fn Layout.place_of(self, piece: Piece) -> Point {
 }
 
 pub fn Layout.piece_at(self, point: Point) -> Piece? {
-  @pieces().first_where(piece => @place_of(piece).distance_to(point) <= piece.radius())
+  @pieces().first_where(piece => @place_of(piece).distance_to(point) <= radius)
 }
 
 // Moves a piece as near to `wanted` as the glass allows. It stays put if another is in the way.
 pub fn Layout.move(edit self, piece: Piece, wanted: Point) {
   claim @shelters.size == old @shelters.size and @feeders.size == old @feeders.size
 
-  place = inside_glass(piece, wanted)
+  place = inside_glass(wanted)
   if @room_for(piece, place) < 0.0 { return }
   match piece {
     :shelter(index) => @shelters[index] = place
@@ -131,9 +127,8 @@ pub fn Layout.add_feeder(edit self) -> Bool {
   true
 }
 
-fn inside_glass(piece: Piece, wanted: Point) -> Point {
-  // Fish circle a feeder, so it needs as much water round it as a shelter does.
-  edge = shelter_radius + (if piece is :feeder(_) { 12.0 } else { 4.0 })
+fn inside_glass(wanted: Point) -> Point {
+  edge = radius + 4.0
   Point { x: wanted.x.clamp(edge, width - edge), y: wanted.y.clamp(ceiling + edge, floor - edge) }
 }
 
@@ -141,7 +136,7 @@ fn inside_glass(piece: Piece, wanted: Point) -> Point {
 // overlap.
 fn Layout.room_for(self, piece: Piece, place: Point) -> F64 {
   others = @pieces().filter(other => other != piece)
-  gaps = others.map(other => @place_of(other).distance_to(place) - other.radius() - piece.radius())
+  gaps = others.map(other => @place_of(other).distance_to(place) - 2.0 * radius)
   gaps.min() else width
 }
 

@@ -26,7 +26,7 @@ test "fish in one shelter hear each other strongly, and those outside faintly" {
 test "a shelter's fish eat at the nearest feeder" {
   var layout = Layout()
   expect (layout.feeder_for(0), layout.feeder_for(1)) == (0, 1)
-  layout.move(:feeder(1), at(450.0, 400.0))
+  layout.move(:feeder(1), at(480.0, 400.0))
   expect (layout.feeder_for(0), layout.feeder_for(1)) == (1, 1)
 }
 
@@ -60,7 +60,7 @@ test "pieces never overlap" (steps: List<Step>) {
   for piece in layout.pieces() {
     for other in layout.pieces().filter(other => other != piece) {
       distance = layout.place_of(piece).distance_to(layout.place_of(other))
-      expect distance > piece.radius() + other.radius() - 0.001
+      expect distance > 2.0 * radius - 0.001
     }
   }
 }

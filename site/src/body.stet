@@ -1,0 +1,30 @@
+// How a fish moves through the water.
+import ./point { Point }
+import ./voice { ticks_a_second }
+
+const top_speed = 170.0
+
+// `gaze` is the way that the fish points. It passes through zero as the fish turns round.
+pub data Body { place: Point, velocity: Point = Point {}, gaze: Point = Point { x: 1.0 } }
+
+// Where a fish wants to be, and which way it wants to point once it's there.
+pub data Pose { place: Point, gaze: Point }
+
+// The body one tick later. It slows as it arrives, and looks ahead for as long as it's hurrying.
+pub fn Body.toward(self, pose: Pose) -> Body {
+  wanted = ((pose.place - @place) * 2.0).limited_to(top_speed)
+  velocity = @velocity + (wanted - @velocity) * 0.08
+  look = if velocity.length() > 60.0 { velocity } else { pose.gaze }
+  Body {
+    place: @place + velocity / F64(ticks_a_second),
+    velocity,
+    gaze: @gaze + (look.limited_to(1.0) - @gaze) * 0.08,
+  }
+}
+
+test "a fish crosses the whole tank within seven seconds, and turns as it was asked" {
+  pose = Pose { place: Point { x: 910.0, y: 120.0 }, gaze: Point { x: -1.0 } }
+  var body = Body { place: Point { x: 80.0, y: 460.0 } }
+  for _ in 0..7 * ticks_a_second { body = body.toward(pose) }
+  expect body.place.distance_to(pose.place) < 10.0 and body.gaze.x < 0.0
+}

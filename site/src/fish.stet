@@ -1,0 +1,42 @@
+import ./body { Body }
+import ./point { Point }
+import ./range { Range }
+import ./voice { Voice, ticks_a_second }
+
+// A fish has its dinner if it ends the night with this many clear ticks in a row at its feeder.
+pub const ticks_to_find_food = 3 * ticks_a_second
+
+const names: List<Text> = [
+  "Ada", "Bo", "Cleo", "Dov", "Edie", "Finn", "Gus", "Hana", "Ivo", "Juno", "Kit", "Lulu", "Milo",
+  "Nell", "Otto", "Pia", "Quill", "Rex", "Suki", "Theo", "Uma", "Volta", "Watt", "Xia", "Yara",
+  "Zed",
+]
+
+// How the last night went for a fish. A new one hasn't had a night yet.
+pub type Appetite = new | fed | hungry
+
+pub data Fish {
+  key id: Size,
+  voice: Voice,
+  body: Body,
+  home: Size,
+  appetite: Appetite = :new,
+  clear_ticks: Int = 0,
+}
+
+pub fn Fish.new(id: Size, range: Range, home: Size, place: Point) -> Fish {
+  claim result.id == id and result.home == home and result.voice.range == range
+
+  Fish { id, voice: Voice(range, id * 5 % 13 - 6), body: Body { place }, home }
+}
+
+// Once the names run out they come round again, with a number.
+pub fn name_of(id: Size) -> Text {
+  (name, round) = (names[id % names.size], id / names.size + 1)
+  if round == 1 { name } else { "{name} {round}" }
+}
+
+pub fn Fish.name(self) -> Text { name_of(@id) }
+pub fn Fish.has_found_food(self) -> Bool { @clear_ticks >= ticks_to_find_food }
+
+expect [0, 25, 26, 53].map(id => name_of(id)) == ["Ada", "Zed", "Ada 2", "Bo 3"]

@@ -1,0 +1,45 @@
+// Which signals reach a fish. This is all that its voice is ever told.
+import ./fish { Fish }
+import ./layout { Layout }
+import ./voice { Signal }
+
+// Whether one fish's signal gets to another's position at all.
+pub fn reaches(sender: Fish, listener: Fish, layout: Layout) -> Bool {
+  sender.id != listener.id and layout.reach(sender.body.place, listener.body.place) != :silent
+}
+
+// A chirp is too brief to blur anything, so a signal has the sender's steady pitch.
+pub fn signals_at(listener: Fish, school: [Fish], layout: Layout) -> List<Signal> {
+  claim result == school.filter(sender => reaches(sender, listener, layout)).map(sender => Signal {
+    sender: sender.id,
+    pitch: sender.voice.pitch,
+    is_strong: layout.reach(sender.body.place, listener.body.place) == :strong,
+  })
+
+  var heard = List<Signal>()
+  for sender in school {
+    reach = layout.reach(sender.body.place, listener.body.place)
+    if sender.id == listener.id or reach == :silent { continue }
+    heard.push(Signal { sender: sender.id, pitch: sender.voice.pitch, is_strong: reach == :strong })
+  }
+
+  heard
+}
+
+// Two fish that blur each other's senses.
+pub data Jam { first: Fish, second: Fish }
+
+// How many times a second the pair throb, in hundredths.
+pub fn Jam.beat(self) -> Int { (@first.voice.pitch - @second.voice.pitch).abs() }
+
+pub fn jams(school: [Fish], layout: Layout) -> List<Jam> {
+  var found = List<Jam>()
+  for at, first in school {
+    for second in school[at + 1..] {
+      heard = signals_at(first, [second], layout)
+      if first.voice.jammer(heard) is not none { found.push(Jam { first, second }) }
+    }
+  }
+
+  found
+}
