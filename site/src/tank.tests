@@ -1,0 +1,67 @@
+import ./voice { ticks_a_second }
+
+fn Tank.run(edit self, seconds: Int) {
+  for _ in 0..seconds * ticks_a_second { @tick() }
+}
+
+fn Tank.dine(edit self) {
+  @serve_dinner()
+  while @calendar.is_night() { @tick() }
+}
+
+fn Tank.hungry_count(self) -> Int { @school.count(fish => fish.appetite == :hungry) }
+
+test "three fish with two notes can never all eat together" {
+  var tank = Tank()
+  for _ in 0..12 {
+    tank.dine()
+    expect tank.hungry_count() >= 1 and tank.school[3].appetite == :fed
+  }
+}
+
+test "moving any one of them out brings peace, whenever it's done" {
+  var tank = Tank()
+  tank.run(each(0, 3, 7, 12, 20))
+  tank.rehome(each(0, 1, 2), 1)
+  tank.dine()
+  expect tank.school.all(fish => fish.appetite == :fed)
+  expect tank.school.all(fish => fish.voice.is_on_note())
+}
+
+test "feeders that hang close together jam each other, unless a shelter screens them" {
+  is_screened = each(false, true)
+  low = Range { lowest: 2, highest: 3 }
+  var tank = Tank()
+  tank.school[3] = Fish(3, low, 1, tank.layout.shelters[1])
+  tank.rehome(2, 1)
+  tank.move(:shelter(1), Point { x: 900.0, y: 300.0 })
+  tank.move(:feeder(1), Point { x: if is_screened { 480.0 } else { 320.0 }, y: 160.0 })
+  if is_screened { tank.move(:shelter(0), Point { x: 319.0, y: 160.0 }) }
+  tank.dine()
+  expect (tank.hungry_count() == 0) == is_screened
+}
+
+test "a fish that's out of everyone's reach never shifts" {
+  var tank = Tank()
+  tank.run(20)
+  expect tank.school[3].voice.pitch == Tank().school[3].voice.pitch
+}
+
+test "fish go to their feeders at night, and home again by day" {
+  var tank = Tank()
+  tank.run(30)
+  expect tank.school.all(fish => routine.is_at_feeder(fish, tank.layout))
+  tank.run(20)
+  expect tank.school.all(fish => tank.layout.piece_at(fish.body.place) == :shelter(fish.home))
+}
+
+test "a shelter takes four fish, and a refused move changes nothing" {
+  var tank = Tank()
+  tank.school.push(Fish(4, tank.school[0].voice.range, 1, Point {}))
+  tank.rehome(3, 0)
+  tank.rehome(3, 0)
+  expect tank.rehome(4, 0) fails Refusal.shelter_is_full
+  expect tank.rehome(4, 2) fails Refusal.shelter_is_full
+  expect tank.rehome(9, 1) fails Refusal.no_such_fish
+  expect tank.school.map(fish => fish.home) == [0, 0, 0, 0, 1]
+}
