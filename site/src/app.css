@@ -1,0 +1,24 @@
+.page { max-width: 1500px; margin-inline: auto; padding: 14px 20px 20px; background: none }
+
+header { display: flex; flex-wrap: wrap; align-items: center; gap: 8px 10px; margin-bottom: 12px }
+hgroup { margin-inline-end: auto }
+h1 { margin: 0; font-size: 1.6rem; font-weight: 500; letter-spacing: 0 }
+hgroup p { margin: 0; font-size: 0.85rem; color: var(--muted-foreground) }
+
+.clock {
+  display: flex;
+  align-items: center;
+  gap: 6px;
+  margin: 0 6px 0 0;
+  font-size: 0.9rem;
+  font-variant-numeric: tabular-nums;
+  color: var(--muted-foreground);
+}
+
+.stage {
+  position: relative;
+  overflow: hidden;
+  border: 1px solid #2a5563;
+  border-radius: 14px;
+  box-shadow: 0 20px 70px -30px #1b8a9466;
+}

@@ -1,0 +1,50 @@
+// Pictures of the shelters and feeders, which hang on cords from the tank's rim.
+import ./layout { feeder_names, radius, shelter_names }
+import ./point { Point }
+import ./scenery { scatter }
+
+// A shelter is a clay pipe, seen from its end, with leaves growing along its top.
+pub view Shelter(index: Int, place: Point) {
+  <g class="shelter shelter-{index}" transform="translate({place.x} {place.y})">
+    <line class="cord" y1={-place.y} y2={-radius}/>
+    for leaf in 0..17 {
+      turn = F64(leaf - 8) * 8.5 + 6.0 * scatter(leaf, index)
+      length = 12.0 + 18.0 * scatter(leaf, index + 20)
+      <path
+        class="leaf"
+        class.shaded={leaf % 2 == 0}
+        transform="rotate({turn}) translate(0 {-radius}) rotate({40.0 * scatter(leaf, 30) - 20.0})"
+        d="M 0 2 q -9 {-length / 2.0} 0 {-length} q 9 {length / 2.0} 0 {length}"
+      />
+    }
+    <circle class="hollow" r={radius - 4.0}/>
+    <circle class="depth" r={radius - 22.0} cx="5" cy="4"/>
+    <circle class="wall" r={radius - 4.0}/>
+    <circle class="grain" r={radius - 4.0}/>
+    <text class="tag" y={radius + 20.0}>{shelter_names[index]}</text>
+  </g>
+}
+
+// A feeder is a mesh cone, which sheds crumbs at night.
+pub view Feeder(index: Int, place: Point, is_serving: Bool) {
+  <g class="feeder" class.serving={is_serving} transform="translate({place.x} {place.y})">
+    <line class="cord" y1={-place.y} y2="-20"/>
+    <circle class="table" r={radius - 4.0}/>
+    <circle class="lamp" r="34"/>
+    <path
+      class="cone"
+      d="M -16 -18 H 16 L 3 16 H -3 Z M -12 -8 H 12 M -8 3 H 8 M -6 -18 L -1 16 M 6 -18 L 1 16"
+    />
+    <rect class="collar" x="-19" y="-23" width="38" height="6" rx="3"/>
+    for crumb in 0..7 {
+      <circle
+        class="crumb"
+        cx={24.0 * scatter(crumb, index + 40) - 12.0}
+        cy="14"
+        r="1.8"
+        style.animation-delay="{-0.4 * F64(crumb)}s"
+      />
+    }
+    <text class="tag" y={radius + 20.0}>{feeder_names[index]}</text>
+  </g>
+}
