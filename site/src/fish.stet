@@ -27,7 +27,8 @@ pub data Fish {
 pub fn Fish.new(id: Size, range: Range, home: Size, place: Point) -> Fish {
   claim result.id == id and result.home == home and result.voice.range == range
 
-  Fish { id, voice: Voice(range, id * 5 % 13 - 6), body: Body { place }, home }
+  voice = Voice(range, id * 5 % 13 - 6, starts_higher: id % 2 == 1)
+  Fish { id, voice, body: Body { place }, home }
 }
 
 // Once the names run out they come round again, with a number.

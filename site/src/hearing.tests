@@ -9,7 +9,7 @@ fn fish_at(id: Size, lowest: Int, x: F64, y: F64) -> Fish {
 fn school() -> List<Fish> {
   [
     fish_at(0, 2, 300.0, 360.0),
-    fish_at(1, 2, 320.0, 390.0),
+    fish_at(1, 1, 320.0, 390.0),
     fish_at(2, 2, 300.0, 200.0),
     fish_at(3, 4, 950.0, 100.0),
   ]

@@ -19,6 +19,12 @@ test "three fish with two notes can never all eat together" {
   }
 }
 
+test "the tank opens on C, E and G, and its two fish on C are soon throbbing" {
+  var tank = Tank()
+  tank.run(1)
+  expect tank.school.map(fish => fish.voice.pitch) == [261_00, 329_99, 267_00, 395_96]
+}
+
 test "moving any one of them out brings peace, whenever it's done" {
   var tank = Tank()
   tank.run(each(0, 3, 7, 12, 20))

@@ -35,16 +35,18 @@ pub type Voice {
   pub readonly note: Note,
   pub readonly is_chirping: Bool = false,
   accent: Accent,
-  patience: Int = least_patience,
+  patience: Int,
 }
   claim @range.holds(@pitch)
   claim @range.has_note(@note)
 
-// A new fish starts on its lowest note.
-pub fn Voice.new(range: Range, accent: Accent) -> Voice {
+// A new fish starts on its lowest note, or the one above.
+pub fn Voice.new(range: Range, accent: Accent, starts_higher: Bool = false) -> Voice {
   claim result.range == range
 
-  Voice { range, accent, note: range.lowest, pitch: pitch_of(range.lowest) + accent }
+  note = if starts_higher { range.lowest + 1 } else { range.lowest }
+  patience = least_patience + 12 * (accent + 6)
+  Voice { range, accent, note, pitch: pitch_of(note) + accent, patience }
 }
 
 // The pitch in the water. A chirp is a quick leap to the next note and back.

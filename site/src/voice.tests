@@ -33,7 +33,7 @@ fn letters(voices: [Voice]) -> Text {
 test "a jammed fish leans away, and then slides to a clear note" {
   neighbor = [signal_at(265_00)]
   expect listening(voice_of(2, 3), neighbor, 40).pitch == 261_00
-  expect listening(voice_of(2, 3), neighbor, 240).pitch == 330_00
+  expect listening(voice_of(2, 3), neighbor, 260).pitch == 330_00
 }
 
 test "a faint signal doesn't jam, but a fish can tune by it" {
@@ -42,7 +42,7 @@ test "a faint signal doesn't jam, but a fish can tune by it" {
 }
 
 test "a fish that hears nothing holds its pitch, even between notes" {
-  sliding = listening(voice_of(2, 3), [signal_at(265_00)], 140)
+  sliding = listening(voice_of(2, 3), [signal_at(265_00)], 160)
   expect 280_00 < sliding.pitch < 320_00
   expect listening(sliding, [], 600).pitch == sliding.pitch
 }
