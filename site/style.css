@@ -3,8 +3,14 @@
 @palette { color: #4fd1c0; gray: cool }
 
 :root {
-  color-scheme: dark;
   --font-heading: "Iowan Old Style", "Palatino Linotype", Palatino, Georgia, "Liberation Serif", serif;
+  --panel: #0c1c24;
+  --trouble: #ff8f7d;
+  --peace: #8be3b4;
+}
+
+/* The page is always dark, like the room that a tank stands in. */
+:root:has(.dark), .dark {
   --background: #050d12;
   --popover: #0f222b;
   --secondary: #17323d;
@@ -12,9 +18,6 @@
   --accent: #1b3945;
   --muted-foreground: #93b1b8;
   --border: #1d3641;
-  --panel: #0c1c24;
-  --trouble: #ff8f7d;
-  --peace: #8be3b4;
 }
 
 body { background: radial-gradient(120% 80% at 35% 0, #0e2630, #050d12 70%) #050d12; min-height: 100dvh }

@@ -1,7 +1,9 @@
 // A tank of electric fish, which its keeper tends by ear.
 import icons { Icon }
+import widgets/toasts
 import ./aquarium { Aquarium }
 import ./game
+import ./sound
 
 view Page() {
   <div class="page dark">
@@ -11,10 +13,12 @@ view Page() {
         <p>"Every fish is one tone. A peaceful tank is a chord."</p>
       </hgroup>
       <Timetable/>
+      <sound.SoundControls/>
     </header>
     <main>
-      <div class="stage"><Aquarium/></div>
+      <div class="stage"><Aquarium/><sound.Invitation/></div>
     </main>
+    <toasts.ToastList/>
   </div>
 }
 

@@ -19,3 +19,15 @@ test "dinner comes by itself, or when it's served" {
   wait(44500ms)
   expect tab.texts(role(:timer)) == ["Night 2 · dawn in 20 s"]
 }
+
+test "the invitation turns the sound on, and the button turns it off and on again" {
+  tab = open_tab("/")
+  expect tab.attribute("Sound", "aria-pressed") == "false"
+  tab.click("Listen to the tank")
+  expect tab.attribute("Sound", "aria-pressed") == "true"
+  tab.click("Sound")
+  expect tab.attribute("Sound", "aria-pressed") == "false"
+  expect not tab.is_visible("Listen to the tank")
+  tab.click("Sound")
+  expect tab.attribute("Sound", "aria-pressed") == "true"
+}

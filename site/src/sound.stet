@@ -1,0 +1,54 @@
+// Keeps the speaker playing the tank, for as long as the sound is on.
+import icons { Icon }
+import widgets/toasts
+import ./game
+import ./mix
+import ./speaker { Speaker }
+
+var speaker: Speaker? = none
+var is_on = false
+var volume = 70
+
+pub live tones = mix.tones(game.tank.school)
+pub live has_been_on = @speaker is not none
+
+pub fn toggle() {
+  if @speaker is none { @speaker = Speaker.open() }
+  if @speaker is none {
+    return toasts.show("This browser can't make sound.", kind: :error)
+  }
+
+  @is_on = not @is_on
+}
+
+task follow_tank {
+  restart on @tones, @is_on
+
+  if edit @speaker is some(open) {
+    open.play(if @is_on { @tones } else { [] })
+  }
+}
+
+task follow_volume {
+  restart on @volume, @is_on
+
+  if @speaker is some(open) { open.set_volume(F64(@volume) / 100.0) }
+}
+
+pub view SoundControls() {
+  <button class="icon" aria-label="Sound" aria-pressed={@is_on} on.click={toggle()}>
+    <Icon name={if @is_on { icons.volume_2 } else { icons.volume_x }}/>
+  </button>
+  <input type="range" aria-label="Volume" min="10" max="100" value={edit @volume}/>
+}
+
+// This lies over the tank until the sound has first been turned on.
+pub view Invitation() {
+  if not @has_been_on {
+    <div class="invitation">
+      <button class="primary" on.click={toggle()}>
+        <Icon name={icons.headphones}/>"Listen to the tank"
+      </button>
+    </div>
+  }
+}
