@@ -22,3 +22,22 @@ hgroup p { margin: 0; font-size: 0.85rem; color: var(--muted-foreground) }
   border-radius: 14px;
   box-shadow: 0 20px 70px -30px #1b8a9466;
 }
+
+main { display: grid; grid-template-columns: minmax(0, 1fr) 350px; align-items: start; gap: 14px }
+.tending { display: grid; gap: 10px }
+
+aside {
+  display: flex;
+  flex-direction: column;
+  max-height: calc(100dvh - 94px);
+  overflow: hidden;
+  border: 1px solid var(--border);
+  border-radius: 14px;
+  background: var(--panel);
+}
+
+@media (max-width: 900px) {
+  .page { padding: 10px }
+  main { grid-template-columns: minmax(0, 1fr) }
+  aside { max-height: none }
+}

@@ -3,6 +3,7 @@ import icons { Icon }
 import widgets/toasts
 import ./aquarium { Aquarium }
 import ./game
+import ./roster { Roster }
 import ./sound
 
 view Page() {
@@ -16,7 +17,10 @@ view Page() {
       <sound.SoundControls/>
     </header>
     <main>
-      <div class="stage"><Aquarium/><sound.Invitation/></div>
+      <div class="tending">
+        <div class="stage"><Aquarium/><sound.Invitation/></div>
+      </div>
+      <aside><Roster/></aside>
     </main>
     <toasts.ToastList/>
   </div>

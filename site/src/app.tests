@@ -31,3 +31,17 @@ test "the invitation turns the sound on, and the button turns it off and on agai
   tab.click("Sound")
   expect tab.attribute("Sound", "aria-pressed") == "true"
 }
+
+test "the roster gives each fish's pitch, and says who is squeezed" {
+  tab = open_tab("/")
+  wait(1s)
+  expect tab.texts(css(".roster h2, .roster h3"))
+    == ["Worms feeder", "Moss · 3 of 4", "Shrimp feeder", "Reed · 1 of 4"]
+  expect tab.texts(css(".roster button .reading")) == ["261", "330", "267", "396"]
+  expect tab.texts(css(".roster .jammed .name")) == ["Ada", "Cleo"]
+  expect tab.texts(css(".caution")) == ["Ada, Bo and Cleo have only 2 notes among them (C–E)."]
+
+  // Dov's G is two thirds of the way up the scale, in a range from 327 to 498 Hz.
+  expect tab.attribute(css("[aria-label=Dov] .dot"), "style") == "left: 66.7%;"
+  expect tab.attribute(css("[aria-label=Dov] .range"), "style") == "left: 50.9%; right: 14.5%;"
+}

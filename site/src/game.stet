@@ -1,4 +1,5 @@
 // The tank that's on the page. Only this file changes it.
+import ./hearing
 import ./tank { Tank }
 import ./voice { ticks_a_second }
 
@@ -8,6 +9,13 @@ const tick_ms = 1000.0 / F64(ticks_a_second)
 const longest_frame_ms = 250.0
 
 pub var tank = Tank()
+
+// The fish that the keeper is looking at.
+pub var chosen_id: Int? = none
+
+// The tank changes with every tick, and its layout seldom does. What follows this is redrawn less.
+pub live furniture = @tank.layout
+pub live jams = hearing.jams(@tank.school, @furniture)
 
 task keep_time {
   var last_frame = await Window.next_frame(), owed_ms = 0.0
@@ -25,3 +33,4 @@ task keep_time {
 }
 
 pub fn serve_dinner() { @tank.serve_dinner() }
+pub fn choose(id: Int?) { @chosen_id = id }

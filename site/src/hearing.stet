@@ -32,6 +32,8 @@ pub data Jam { first: Fish, second: Fish }
 // How many times a second the pair throb, in hundredths.
 pub fn Jam.beat(self) -> Int { (@first.voice.pitch - @second.voice.pitch).abs() }
 
+pub fn Jam.involves(self, id: Int) -> Bool { @first.id == id or @second.id == id }
+
 pub fn jams(school: [Fish], layout: Layout) -> List<Jam> {
   var found = List<Jam>()
   for at, first in school {

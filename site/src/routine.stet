@@ -5,11 +5,12 @@ import ./calendar { Calendar }
 import ./fish { Fish }
 import ./layout { Layout, radius }
 import ./point { Point }
+import ./seating
 
 pub fn pose_for(fish: Fish, school: [Fish], layout: Layout, calendar: Calendar) -> Pose {
   if calendar.is_night() {
     feeder = layout.feeder_for(fish.home)
-    diners = school.filter(other => layout.feeder_for(other.home) == feeder)
+    diners = seating.diners_at(feeder, school, layout)
     dining(fish, diners, layout.feeders[feeder], calendar.seconds())
   } else {
     roommates = school.filter(other => other.home == fish.home)

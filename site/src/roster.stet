@@ -1,0 +1,90 @@
+// Every fish's range and pitch, grouped by where it eats.
+import icons { Icon }
+import ./chord { in_hertz, letter_of, pitch_of, top_note }
+import ./color { height_in_chord, hue_of }
+import ./fish { Fish }
+import ./game
+import ./layout { Piece, feeder_names, shelter_names }
+import ./seating
+import ./tank { berths }
+
+pub view Roster() {
+  <section class="roster" aria-label="Who eats where">
+    <div class="line scale" aria-hidden="true">
+      <span></span>
+      <span class="track">
+        for note in 0..=top_note {
+          <b
+            class="pitched"
+            style.--hue={hue_of(pitch_of(note))}
+            style.left="{percent(pitch_of(note))}%"
+          >
+            {letter_of(note)}
+          </b>
+        }
+      </span>
+      <span class="reading">"Hz"</span>
+    </div>
+    for feeder in 0..game.furniture.feeders.size { <Sitting feeder={feeder}/> }
+  </section>
+}
+
+fn percent(pitch: Int) -> F64 { (100.0 * height_in_chord(pitch)).round_to(1) }
+
+// The shelters whose fish eat at one feeder.
+view Sitting(feeder: Int) {
+  live shelters = seating.shelters_at(feeder, game.furniture)
+  live squeeze = seating.squeeze(seating.diners_at(feeder, game.tank.school, game.furniture))
+
+  <div class="sitting">
+    <h2>{Piece.feeder(feeder).title()}</h2>
+    if @squeeze is some(squeeze) { <p class="caution">{squeeze.describe()}</p> }
+    for other in 0..game.furniture.feeders.size {
+      if seating.overhears(feeder, other, game.furniture) {
+        <p class="caution">"Fish here can jam those at {feeder_names[other]}."</p>
+      }
+    }
+    if @shelters.is_empty() {
+      <p class="unused">"No shelter is nearest to this feeder."</p>
+    }
+    for shelter in @shelters { <Household shelter={shelter}/> }
+  </div>
+}
+
+view Household(shelter: Int) {
+  live residents = game.tank.residents(shelter)
+
+  <h3>"{shelter_names[shelter]} · {@residents.size} of {berths}"</h3>
+  for fish in @residents { <Row fish={fish}/> }
+}
+
+view Row(fish: Fish) {
+  live range = fish.voice.range
+  live pitch = fish.voice.sounding()
+  live is_jammed = game.jams.any(jam => jam.involves(fish.id))
+
+  <button
+    class="plain line pitched"
+    class.jammed={@is_jammed}
+    style.--hue={hue_of(@pitch)}
+    aria-label={fish.name()}
+    aria-pressed={game.chosen_id == fish.id}
+    on.click={game.choose(if game.chosen_id == fish.id { none } else { fish.id })}
+  >
+    <span class="name">
+      {fish.name()}
+      if fish.appetite == :hungry {
+        <span class="hungry" title="Went hungry"><Icon name={icons.frown}/></span>
+      }
+    </span>
+    <span class="track">
+      <span
+        class="range"
+        style.left="{percent(@range.floor())}%"
+        style.right="{100.0 - percent(@range.ceiling())}%"
+      ></span>
+      <span class="dot" style.left="{percent(@pitch)}%"></span>
+    </span>
+    <span class="reading">{in_hertz(@pitch).to_fixed(0)}</span>
+  </button>
+}
