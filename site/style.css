@@ -24,3 +24,5 @@ body { background: radial-gradient(120% 80% at 35% 0, #0e2630, #050d12 70%) #050
 
 /* Whatever has a pitch sets --hue from it, so two fish on one note have one color. */
 .pitched { --tone: oklch(82% 0.15 var(--hue)) }
+
+h2 { font-family: var(--font-heading) }

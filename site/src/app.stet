@@ -2,6 +2,7 @@
 import icons { Icon }
 import widgets/toasts
 import ./aquarium { Aquarium }
+import ./card { Card }
 import ./game
 import ./roster { Roster }
 import ./sound
@@ -19,6 +20,7 @@ view Page() {
     <main>
       <div class="tending">
         <div class="stage"><Aquarium/><sound.Invitation/></div>
+        <Card/>
       </div>
       <aside><Roster/></aside>
     </main>

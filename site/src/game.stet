@@ -1,6 +1,8 @@
 // The tank that's on the page. Only this file changes it.
+import widgets/toasts
+import ./fish { Fish }
 import ./hearing
-import ./tank { Tank }
+import ./tank { Refusal, Tank }
 import ./voice { ticks_a_second }
 
 const tick_ms = 1000.0 / F64(ticks_a_second)
@@ -12,6 +14,7 @@ pub var tank = Tank()
 
 // The fish that the keeper is looking at.
 pub var chosen_id: Int? = none
+pub live chosen: Fish? = @tank.school.first_where(fish => @chosen_id == fish.id)
 
 // The tank changes with every tick, and its layout seldom does. What follows this is redrawn less.
 pub live furniture = @tank.layout
@@ -34,3 +37,9 @@ task keep_time {
 
 pub fn serve_dinner() { @tank.serve_dinner() }
 pub fn choose(id: Int?) { @chosen_id = id }
+
+pub fn rehome(id: Int, shelter: Int) {
+  @tank.rehome(id, shelter) catch refusal { explain(refusal) }
+}
+
+fn explain(refusal: Refusal) { toasts.show(refusal.reason, kind: :warning) }

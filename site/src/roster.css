@@ -18,7 +18,7 @@ button.line[aria-pressed="true"] { background: var(--accent) }
 .scale b { position: absolute; translate: -50% 0; color: var(--tone) }
 
 .sitting { margin-top: 4px; padding-top: 6px; border-top: 1px solid var(--border) }
-h2 { margin: 0 6px; font-size: 1.05rem; font-weight: 500; color: #f1dcb4 }
+h2 { margin: 0 6px; font-size: 1.1rem; font-weight: 500; color: #f1dcb4 }
 h3 { margin: 3px 6px 0; font: 600 0.68rem var(--font-sans); letter-spacing: 0.06em; text-transform: uppercase }
 p { margin: 2px 6px; font-size: 0.8rem; line-height: 1.3 }
 h3, .unused, .reading { color: var(--muted-foreground) }

@@ -11,7 +11,10 @@ import ./voice { Whim }
 // How many fish can live in one shelter.
 pub const berths = 4
 
-pub type Refusal = no_such_fish | shelter_is_full
+pub table Refusal | reason: Str {
+  no_such_fish    | "That fish has left the tank."
+  shelter_is_full | "That shelter is full."
+}
 
 pub type Tank {
   pub readonly school: List<Fish>,

@@ -1,0 +1,50 @@
+// The fish that the keeper has chosen, and what can be done with it.
+import icons { Icon }
+import ./chord { in_hertz }
+import ./color { hue_of }
+import ./describe
+import ./fish { Fish }
+import ./game
+import ./hearing { signals_at }
+import ./layout { shelter_names }
+
+pub view Card() {
+  <section class="fish-card" aria-label="Chosen fish" tabindex="-1">
+    if game.chosen is some(fish) {
+      <Portrait fish={fish}/>
+      <div class="care"><Homes fish={fish}/></div>
+      <button class="ghost icon small close" aria-label="Close" on.click={game.choose(none)}>
+        <Icon name={icons.x}/>
+      </button>
+    } else {
+      <p class="hint">"Choose a fish to see what it hears."</p>
+    }
+  </section>
+}
+
+view Portrait(fish: Fish) {
+  live heard = signals_at(fish, game.tank.school, game.furniture)
+
+  <div class="portrait pitched" style.--hue={hue_of(fish.voice.pitch)}>
+    <h2>{fish.name()} <span>"{in_hertz(fish.voice.pitch).to_fixed(1)} Hz"</span></h2>
+    <p class="muted">{describe.range_of(fish)}</p>
+    <p class.jammed={fish.voice.jammer(@heard) is not none}>{describe.doing(fish, @heard)}</p>
+    <p class="muted">{describe.hearing(@heard)}</p>
+  </div>
+}
+
+view Homes(fish: Fish) {
+  <div class="choices" role="group" aria-label="Shelter">
+    <span>"Lives in"</span>
+    for shelter in 0..game.furniture.shelters.size {
+      <button
+        class="small"
+        aria-pressed={shelter == fish.home}
+        disabled={shelter != fish.home and not game.tank.has_berth(shelter)}
+        on.click={game.rehome(fish.id, shelter)}
+      >
+        {shelter_names[shelter]}
+      </button>
+    }
+  </div>
+}

@@ -1,0 +1,16 @@
+import ./tank { Tank }
+
+fn from(sender: Int, is_strong: Bool) -> Signal { Signal { sender, pitch: 500_00, is_strong } }
+
+test "strong and faint signals are told apart, and a crowd is counted" {
+  expect hearing([from(3, false)]) == "Hears Dov faintly."
+  expect hearing([from(0, true), from(3, false)]) == "Hears Ada strongly, and Dov faintly."
+  expect hearing(List.filled_by(4, id => from(id, true))) == "Hears 4 fish."
+}
+
+test "a fish between notes is sliding only while it hears someone" {
+  var tank = Tank()
+  while tank.school[0].voice.pitch < 290_00 { tank.tick() }
+  expect doing(tank.school[0], [from(3, false)]) == "Sliding to E."
+  expect doing(tank.school[0], []) == "Resting between notes."
+}

@@ -1,0 +1,18 @@
+path, circle, text { pointer-events: none }
+path { fill: none; stroke-linecap: round }
+
+.trail { stroke: #f5d9a0; stroke-opacity: 0.45; stroke-width: 3; stroke-dasharray: 0 11 }
+.trail.overheard { stroke: var(--trouble); stroke-opacity: 0.85; stroke-width: 2; stroke-dasharray: 7 7 }
+.thread { stroke: var(--tone); stroke-opacity: 0.5; stroke-width: 1.2; stroke-dasharray: 3 6 }
+.thread.strong { stroke-opacity: 0.8; stroke-width: 2; stroke-dasharray: none }
+.throb { fill: none; stroke: var(--trouble); stroke-width: 2 }
+
+text { font-size: 16px; font-weight: 600; text-anchor: middle; paint-order: stroke; stroke: #04121a; stroke-width: 5; stroke-linejoin: round }
+.beat { fill: var(--trouble) }
+.name-tag { fill: #fff }
+
+@media (prefers-reduced-motion: no-preference) {
+  .throb { animation-name: throb; animation-iteration-count: infinite }
+}
+
+@keyframes throb { 50% { opacity: 0.45 } }

@@ -1,0 +1,68 @@
+// What's drawn over the tank to explain it: who eats where, who hears whom, and who is jammed.
+import ./chord { in_hertz }
+import ./color { hue_of }
+import ./fish { Fish }
+import ./game
+import ./hearing { Jam, signals_at }
+import ./layout { radius }
+import ./point { Point }
+import ./seating
+
+// A trail leads from each shelter to its feeder, and a red one joins feeders that are too close.
+pub view Trails() {
+  live feeders = game.furniture.feeders
+
+  for shelter, place in game.furniture.shelters key shelter {
+    <path class="trail" d={between(place, @feeders[game.furniture.feeder_for(shelter)])}/>
+  }
+  for feeder, place in @feeders key feeder {
+    for other in 0..feeder {
+      if seating.overhears(feeder, other, game.furniture) {
+        <path class="trail overheard" d={between(place, @feeders[other])}/>
+      }
+    }
+  }
+}
+
+// The line from the edge of one piece to the edge of another.
+fn between(from: Point, to: Point) -> Text {
+  inset = (to - from).limited_to(radius)
+  line(from + inset, to - inset)
+}
+
+pub fn line(from: Point, to: Point) -> Text {
+  "M {from.x.to_fixed(0)} {from.y.to_fixed(0)} L {to.x.to_fixed(0)} {to.y.to_fixed(0)}"
+}
+
+// A thread runs to the chosen fish from each one that it hears.
+pub view Senses(fish: Fish) {
+  for signal in signals_at(fish, game.tank.school, game.furniture) key signal.sender {
+    sender = game.tank.fish(signal.sender) else continue
+    <path
+      class="thread pitched"
+      class.strong={signal.is_strong}
+      style.--hue={hue_of(signal.pitch)}
+      d={line(sender.body.place, fish.body.place)}
+    />
+  }
+}
+
+// The rings pulse at about the rate that the pair throb, and the label gives it exactly.
+pub view Throb(jam: Jam) {
+  live beat = in_hertz(jam.beat())
+  live middle = (jam.first.body.place + jam.second.body.place) / 2.0
+
+  <g class="throb" style.animation-duration="{1.0 / max(@beat.round(), 1.0)}s">
+    for side, place in [jam.first.body.place, jam.second.body.place] key side {
+      <circle cx={place.x} cy={place.y} r="15"/>
+      <circle cx={place.x} cy={place.y} r="22" stroke-opacity="0.45"/>
+    }
+  </g>
+  <text class="beat" x={@middle.x} y={min(jam.first.body.place.y, jam.second.body.place.y) - 36.0}>
+    "{@beat.to_fixed(1)} Hz"
+  </text>
+}
+
+pub view NameTag(fish: Fish) {
+  <text class="name-tag" x={fish.body.place.x} y={fish.body.place.y + 5.0}>{fish.name()}</text>
+}
