@@ -4,11 +4,12 @@ import widgets/toasts
 import ./aquarium { Aquarium }
 import ./card { Card }
 import ./game
+import ./hand
 import ./roster { Roster }
 import ./sound
 
 view Page() {
-  <div class="page dark">
+  <div class="page dark" on.keydown.escape={hand.let_go()}>
     <header>
       <hgroup>
         <h1>"The Humming Fish Tank"</h1>

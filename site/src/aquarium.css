@@ -1,1 +1,1 @@
-.aquarium { display: block; width: 100%; user-select: none; -webkit-user-select: none }
+.aquarium { display: block; width: 100%; touch-action: none; user-select: none; -webkit-user-select: none }

@@ -1,7 +1,8 @@
 // The picture of the tank.
 import ./fish_picture { FishPicture }
-import ./furniture { Feeder, Shelter }
+import ./furniture { Feeder, Hanging, Shelter }
 import ./game
+import ./hand
 import ./layout { height, width }
 import ./marks
 import ./scenery
@@ -10,16 +11,32 @@ pub view Aquarium() {
   live is_night = game.tank.calendar.is_night()
   live seconds = game.tank.calendar.seconds()
 
-  <svg class="aquarium" viewBox="0 0 {width} {height}" role="group" aria-label="The tank">
+  <svg
+    class="aquarium"
+    viewBox="0 0 {width} {height}"
+    role="group"
+    aria-label="The tank"
+    on.pointerdown={hand.press(event)}
+    on.pointermove={hand.move(event)}
+    on.pointerup={hand.release(event)}
+    on.pointercancel={hand.cancel(event)}
+  >
     <scenery.Backdrop is_night={@is_night}/>
     <marks.Trails/>
-    for index, place in game.furniture.shelters key index { <Shelter index={index} place={place}/> }
+    for index, place in game.furniture.shelters key index {
+      <Hanging piece={:shelter(index)} place={place}>
+        <Shelter index={index} place={place}/>
+      </Hanging>
+    }
     for index, place in game.furniture.feeders key index {
-      <Feeder index={index} place={place} is_serving={@is_night}/>
+      <Hanging piece={:feeder(index)} place={place}>
+        <Feeder index={index} place={place} is_serving={@is_night}/>
+      </Hanging>
     }
     if game.chosen is some(fish) { <marks.Senses fish={fish}/> }
     for fish in game.tank.school { <FishPicture fish={fish} seconds={@seconds}/> }
     for jam in game.jams key (jam.first.id, jam.second.id) { <marks.Throb jam={jam}/> }
     if game.chosen is some(fish) { <marks.NameTag fish={fish}/> }
+    if hand.grip is some(grip) { <marks.Lead grip={grip}/> }
   </svg>
 }

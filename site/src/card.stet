@@ -17,7 +17,9 @@ pub view Card() {
         <Icon name={icons.x}/>
       </button>
     } else {
-      <p class="hint">"Choose a fish to see what it hears."</p>
+      <p class="hint">
+        "Drag shelters and feeders about, and drag a fish to rehome it. Click one to meet it."
+      </p>
     }
   </section>
 }

@@ -1,3 +1,4 @@
+.fish { cursor: pointer }
 stop { stop-color: var(--tone) }
 .glow { pointer-events: none }
 .fin { fill: var(--tone); fill-opacity: 0.3; stroke: var(--tone); stroke-opacity: 0.7; stroke-linejoin: round }

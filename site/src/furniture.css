@@ -4,7 +4,11 @@
 .shelter-3 { --clay: #86654e }
 .shelter-4 { --clay: #b06e55 }
 
-.cord { stroke: #bfe3dc; stroke-opacity: 0.22; stroke-width: 1.5 }
+.piece { cursor: grab; outline: none }
+.focus-ring { fill: none; stroke-width: 2.5 }
+.piece:focus-visible .focus-ring { stroke: #fff }
+
+.cord { pointer-events: none; stroke: #bfe3dc; stroke-opacity: 0.22; stroke-width: 1.5 }
 .leaf { fill: #3c9668 }
 .leaf.shaded { fill: #256f55 }
 .hollow { fill: color-mix(in oklab, var(--clay) 16%, #04121a) }

@@ -1,11 +1,28 @@
 // Pictures of the shelters and feeders, which hang on cords from the tank's rim.
-import ./layout { feeder_names, radius, shelter_names }
+import ./hand
+import ./layout { Piece, feeder_names, radius, shelter_names }
 import ./point { Point }
 import ./scenery { scatter }
 
+// A piece in its place, where the arrow keys can move it.
+pub view Hanging(piece: Piece, place: Point, children: view()) {
+  <g
+    class="piece"
+    transform="translate({place.x.to_fixed(0)} {place.y.to_fixed(0)})"
+    tabindex="0"
+    role="application"
+    aria-label={piece.title()}
+    aria-description="The arrow keys move it."
+    on.keydown={hand.nudge(piece, event)}
+  >
+    children()
+    <circle class="focus-ring" r={radius + 5.0}/>
+  </g>
+}
+
 // A shelter is a clay pipe, seen from its end, with leaves growing along its top.
 pub view Shelter(index: Int, place: Point) {
-  <g class="shelter shelter-{index}" transform="translate({place.x} {place.y})">
+  <g class="shelter shelter-{index}">
     <line class="cord" y1={-place.y} y2={-radius}/>
     for leaf in 0..17 {
       turn = F64(leaf - 8) * 8.5 + 6.0 * scatter(leaf, index)
@@ -27,7 +44,7 @@ pub view Shelter(index: Int, place: Point) {
 
 // A feeder is a mesh cone, which sheds crumbs at night.
 pub view Feeder(index: Int, place: Point, is_serving: Bool) {
-  <g class="feeder" class.serving={is_serving} transform="translate({place.x} {place.y})">
+  <g class="feeder" class.serving={is_serving}>
     <line class="cord" y1={-place.y} y2="-20"/>
     <circle class="table" r={radius - 4.0}/>
     <circle class="lamp" r="34"/>

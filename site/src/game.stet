@@ -2,6 +2,8 @@
 import widgets/toasts
 import ./fish { Fish }
 import ./hearing
+import ./layout { Piece }
+import ./point { Point }
 import ./tank { Refusal, Tank }
 import ./voice { ticks_a_second }
 
@@ -37,6 +39,7 @@ task keep_time {
 
 pub fn serve_dinner() { @tank.serve_dinner() }
 pub fn choose(id: Int?) { @chosen_id = id }
+pub fn move(piece: Piece, place: Point) { @tank.move(piece, place) }
 
 pub fn rehome(id: Int, shelter: Int) {
   @tank.rehome(id, shelter) catch refusal { explain(refusal) }

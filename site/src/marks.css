@@ -6,6 +6,10 @@ path { fill: none; stroke-linecap: round }
 .thread { stroke: var(--tone); stroke-opacity: 0.5; stroke-width: 1.2; stroke-dasharray: 3 6 }
 .thread.strong { stroke-opacity: 0.8; stroke-width: 2; stroke-dasharray: none }
 .throb { fill: none; stroke: var(--trouble); stroke-width: 2 }
+.lead { stroke: #fff; stroke-width: 2.5; stroke-dasharray: 1 8 }
+.lure { fill: #fff }
+.welcome { fill: #ffffff14; stroke: var(--peace); stroke-width: 3 }
+.welcome.full { stroke: var(--trouble) }
 
 text { font-size: 16px; font-weight: 600; text-anchor: middle; paint-order: stroke; stroke: #04121a; stroke-width: 5; stroke-linejoin: round }
 .beat { fill: var(--trouble) }

@@ -3,6 +3,7 @@ import ./chord { in_hertz }
 import ./color { hue_of }
 import ./fish { Fish }
 import ./game
+import ./grip { Grip }
 import ./hearing { Jam, signals_at }
 import ./layout { radius }
 import ./point { Point }
@@ -65,4 +66,22 @@ pub view Throb(jam: Jam) {
 
 pub view NameTag(fish: Fish) {
   <text class="name-tag" x={fish.body.place.x} y={fish.body.place.y + 5.0}>{fish.name()}</text>
+}
+
+// A fish isn't lifted out of the water. It's shown the way, and swims there when it's let go.
+pub view Lead(grip: Grip) {
+  if grip.is_dragging and grip.held is :fish(id) and game.tank.fish(id) is some(fish) {
+    <path class="lead" d={line(fish.body.place, grip.place)}/>
+    <circle class="lure" cx={grip.place.x} cy={grip.place.y} r="7"/>
+    if grip.rehoming(game.furniture) is some((_, shelter)) and shelter != fish.home {
+      place = game.furniture.shelters[shelter]
+      <circle
+        class="welcome"
+        class.full={not game.tank.has_berth(shelter)}
+        cx={place.x}
+        cy={place.y}
+        r={radius + 6.0}
+      />
+    }
+  }
 }

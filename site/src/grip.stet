@@ -1,0 +1,49 @@
+// What a finger or the mouse has hold of, between its press and its release.
+import ./fish { Fish }
+import ./layout { Layout, Piece }
+import ./point { Point }
+
+// A press this near to a fish's spine takes hold of it.
+const fish_girth = 17.0
+
+// A press that wanders less than this is still a click.
+const slack = 12.0
+
+// A piece is held at `offset` from its middle, so that it doesn't jump to the pointer.
+pub type Held = fish(id: Int) | piece(piece: Piece, offset: Point) | water
+
+pub data Grip { pointer: Int, held: Held, start: Point, place: Point, is_dragging: Bool = false }
+
+pub fn Grip.new(pointer: Int, place: Point, school: [Fish], layout: Layout) -> Grip {
+  Grip { pointer, held: held_at(place, school, layout), start: place, place }
+}
+
+fn held_at(place: Point, school: [Fish], layout: Layout) -> Held {
+  nearest = school.min_by(fish => distance_to_spine(place, fish))
+  if nearest is some(fish) and distance_to_spine(place, fish) <= fish_girth {
+    return :fish(fish.id)
+  }
+
+  piece = layout.piece_at(place) else return :water
+  :piece(piece, place - layout.place_of(piece))
+}
+
+fn distance_to_spine(place: Point, fish: Fish) -> F64 {
+  half = fish.body.gaze * 34.0
+  place.distance_to_path(fish.body.place - half, fish.body.place + half)
+}
+
+pub fn Grip.move_to(edit self, place: Point) {
+  @place = place
+  if @start.distance_to(place) > slack { @is_dragging = true }
+}
+
+// The fish that's being dragged, and the shelter that it would go to if it were let go now.
+pub fn Grip.rehoming(self, layout: Layout) -> (Int, Int)? {
+  :fish(id) = @held else return none
+  if @is_dragging and layout.piece_at(@place) is some(:shelter(shelter)) {
+    (id, shelter)
+  } else {
+    none
+  }
+}

@@ -1,0 +1,70 @@
+// The keeper's hand in the tank. It follows one pointer at a time, and ignores any others.
+import ./game
+import ./grip { Grip }
+import ./layout { Piece, width }
+import ./point { Point }
+
+const key_step = 20.0
+
+pub var grip: Grip? = none
+
+// The event gives pixels on the screen, and the tank may be drawn at any size.
+fn place_of(event: PointerEvent) -> Point {
+  Point { x: event.x, y: event.y } * (width / event.width)
+}
+
+pub fn press(event: PointerEvent) {
+  if event.button != 0 or (@grip is some(held) and held.pointer != event.id) { return }
+
+  fresh = Grip(event.id, place_of(event), game.tank.school, game.furniture)
+  match fresh.held {
+    :fish(id) => game.choose(id)
+    :water => game.choose(none)
+    :piece(_, _) => {}
+  }
+
+  @grip = fresh
+}
+
+pub fn move(event: PointerEvent) {
+  if edit @grip is some(held) and held.pointer == event.id {
+    held.move_to(place_of(event))
+    if held.held is :piece(piece, offset) { game.move(piece, held.place - offset) }
+  }
+}
+
+pub fn release(event: PointerEvent) {
+  held = @grip else return
+  if held.pointer != event.id { return }
+
+  if held.rehoming(game.furniture) is some((id, shelter)) { game.rehome(id, shelter) }
+  let_go()
+}
+
+pub fn cancel(event: PointerEvent) {
+  if @grip?.pointer == event.id { let_go() }
+}
+
+// A fish that's let go of in this way stays in its shelter, and a piece stays where it has got to.
+pub fn let_go() { @grip = none }
+
+// A button that's released in another window is never reported.
+task let_go_when_away {
+  loop {
+    await Window.wait_for(["blur"])
+    let_go()
+  }
+}
+
+pub fn nudge(piece: Piece, event: KeyEvent) {
+  step = match event.key {
+    "ArrowLeft" => Point { x: -key_step }
+    "ArrowRight" => Point { x: key_step }
+    "ArrowUp" => Point { y: -key_step }
+    "ArrowDown" => Point { y: key_step }
+    else => return
+  }
+
+  event.prevent_default()
+  game.move(piece, game.furniture.place_of(piece) + step)
+}

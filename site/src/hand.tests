@@ -1,0 +1,82 @@
+import test_tabs { BrowserTab, css, open_tab }
+
+with test_tabs
+
+const water = css(".aquarium")
+
+fn drag(tab: BrowserTab, from: (F64, F64), to: (F64, F64)) {
+  tab.point_at(water, from.0, from.1)
+  tab.pointer_down()
+  tab.point_at(water, to.0, to.1)
+  tab.pointer_up()
+}
+
+fn households(tab: BrowserTab) -> List<Text> { tab.texts(css(".roster h3")) }
+
+fn place(tab: BrowserTab, piece: Str) -> Text? {
+  tab.attribute(css("[aria-label='{piece}']"), "transform")
+}
+
+test "a click chooses a fish, and a click on the water lets it go" {
+  tab = open_tab("/")
+  drag(tab, (335.0, 398.0), (338.0, 398.0))
+  expect tab.texts(css(".name-tag")) == ["Cleo"]
+  drag(tab, (500.0, 450.0), (500.0, 450.0))
+  expect tab.count(css(".name-tag")) == 0
+}
+
+test "a fish that's dragged to a shelter moves in, and one that's dropped elsewhere doesn't" {
+  tab = open_tab("/")
+  drag(tab, (310.0, 398.0), (850.0, 150.0))
+  drag(tab, (310.0, 398.0), (1100.0, 700.0))
+  expect households(tab) == ["Moss · 3 of 4", "Reed · 1 of 4"]
+  drag(tab, (310.0, 398.0), (690.0, 380.0))
+  expect tab.texts(css(".roster .name")) == ["Ada", "Bo", "Cleo", "Dov"]
+  expect households(tab) == ["Moss · 2 of 4", "Reed · 2 of 4"]
+}
+
+test "a feeder follows the pointer, and the roster follows the feeder" {
+  tab = open_tab("/")
+  drag(tab, (860.0, 160.0), (500.0, 410.0))
+  expect place(tab, "Shrimp feeder") == "translate(490 400)"
+  expect tab.texts(css(".roster h2, .roster h3"))
+    == ["Worms feeder", "Shrimp feeder", "Moss · 3 of 4", "Reed · 1 of 4"]
+  expect tab.is_visible("No shelter is nearest to this feeder.")
+  expect tab.count(css(".overheard")) == 1
+  expect tab.is_visible("Fish here can jam those at Worms.")
+}
+
+test "the arrow keys move a shelter" {
+  tab = open_tab("/")
+  tab.press_in("Reed shelter", "left")
+  tab.press("down")
+  expect place(tab, "Reed shelter") == "translate(670 360)"
+}
+
+test "Escape, or an interrupted touch, leaves a dragged fish at home" {
+  tab = open_tab("/")
+  tab.finger_down(water, 310.0, 398.0)
+  tab.finger_move(water, 690.0, 380.0)
+  expect tab.count(css(".lead")) == 1 and tab.count(css(".welcome")) == 1
+  if each(true, false) {
+    tab.cancel_touch()
+  } else {
+    tab.press("escape")
+    tab.finger_up()
+  }
+
+  expect tab.count(css(".lead")) == 0
+  expect households(tab) == ["Moss · 3 of 4", "Reed · 1 of 4"]
+}
+
+test "a second finger neither steals a drag nor ends it" {
+  tab = open_tab("/")
+  tab.finger_down(water, 310.0, 398.0)
+  tab.finger_down(water, 850.0, 150.0, finger: 2)
+  tab.finger_move(water, 700.0, 150.0, finger: 2)
+  tab.finger_up(finger: 2)
+  tab.finger_move(water, 690.0, 380.0)
+  tab.finger_up()
+  expect place(tab, "Shrimp feeder") == "translate(850 150)"
+  expect households(tab) == ["Moss · 2 of 4", "Reed · 2 of 4"]
+}
