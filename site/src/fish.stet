@@ -1,4 +1,5 @@
 import ./body { Body }
+import ./courtship { Pair }
 import ./point { Point }
 import ./range { Range }
 import ./voice { Voice, ticks_a_second }
@@ -22,6 +23,9 @@ pub data Fish {
   home: Size,
   appetite: Appetite = :new,
   clear_ticks: Int = 0,
+  parents: Pair? = none,
+  // A fry grows up with its first dinner.
+  is_fry: Bool = false,
 }
 
 pub fn Fish.new(id: Size, range: Range, home: Size, place: Point) -> Fish {
@@ -39,5 +43,13 @@ pub fn name_of(id: Size) -> Text {
 
 pub fn Fish.name(self) -> Text { name_of(@id) }
 pub fn Fish.has_found_food(self) -> Bool { @clear_ticks >= ticks_to_find_food }
+
+pub fn Fish.at_dawn(self) -> Fish {
+  if @has_found_food() {
+    Fish { ..self, appetite: :fed, is_fry: false }
+  } else {
+    Fish { ..self, appetite: :hungry }
+  }
+}
 
 expect [0, 25, 26, 53].map(id => name_of(id)) == ["Ada", "Zed", "Ada 2", "Bo 3"]

@@ -12,7 +12,7 @@ const tick_ms = 1000.0 / F64(ticks_a_second)
 // A hidden tab gets no frames, so a longer gap than this counts as only this long.
 const longest_frame_ms = 250.0
 
-pub var tank = Tank()
+pub var tank = Tank(seed: Random.below(1_000_000_000))
 
 // The fish that the keeper is looking at.
 pub var chosen_id: Int? = none

@@ -1,10 +1,12 @@
 // The whole tank: what happens in it with each tick, and what its keeper can do.
+import random
 import ./calendar { Calendar }
+import ./courtship { Pair, serenaded_by }
 import ./fish { Fish }
 import ./hearing { reaches, signals_at }
 import ./layout { Layout, Piece }
 import ./point { Point }
-import ./range { Range }
+import ./range { Chance, Range, inherit }
 import ./routine
 import ./voice { Whim }
 
@@ -14,13 +16,26 @@ pub const berths = 4
 pub table Refusal | reason: Str {
   no_such_fish    | "That fish has left the tank."
   shelter_is_full | "That shelter is full."
+  living_apart    | "A pair has to be two fish that share a shelter."
+  too_young       | "A fry can't court until it has had a dinner."
+  last_two        | "The tank needs its last two fish."
 }
+
+// How a night went. The lists have the ids of fish.
+pub data Night { number: Int, fed_count: Int, hungry: List<Size>, hatched: List<Size> }
 
 pub type Tank {
   pub readonly school: List<Fish>,
   pub readonly layout: Layout,
   pub readonly calendar: Calendar = Calendar {},
+  pub readonly pairs: List<Pair> = [],
+  pub readonly last_night: Night? = none,
+  next_id: Size,
+  // This decides what each fry inherits.
+  seed: Int,
 }
+  claim @school.size >= 2
+  claim every fish in @school { fish.id < @next_id }
   claim every fish in @school { fish.home < @layout.shelters.size }
   claim every later in 0..@school.size {
     every earlier in 0..later { @school[earlier].id < @school[later].id }
@@ -28,7 +43,7 @@ pub type Tank {
 
 // The tank starts with a problem to hear: three fish share a shelter, and have two notes among
 // them.
-pub fn Tank.new() -> Tank {
+pub fn Tank.new(seed: Int = 0) -> Tank {
   layout = Layout()
   (low, high) = (Range { lowest: 2, highest: 3 }, Range { lowest: 3, highest: 5 })
   (first, second) = (layout.shelters[0], layout.shelters[1])
@@ -39,7 +54,7 @@ pub fn Tank.new() -> Tank {
     Fish(2, low, 0, first + step),
     Fish(3, high, 1, second),
   ]
-  Tank { school, layout }
+  Tank { school, layout, next_id: school.size, seed }
 }
 
 pub fn Tank.fish(self, id: Int) -> read Fish? { @school.first_where(fish => fish.id == id) }
@@ -71,9 +86,10 @@ fn Tank.a_tick_later(self, fish: Fish) -> Fish {
   can_feed = @calendar.is_night()
     and routine.is_at_feeder(fish, @layout)
     and fish.voice.jammer(heard) is none
+  calls_to = serenaded_by(fish.id, @pairs, @calendar)
   Fish {
     ..fish,
-    voice: fish.voice.after(heard, whim_of(fish.id, @calendar)),
+    voice: fish.voice.after(heard, whim_of(fish.id, @calendar), calls_to),
     body: fish.body.toward(routine.pose_for(fish, @school, @layout, @calendar)),
     clear_ticks: if can_feed { fish.clear_ticks + 1 } else { 0 },
   }
@@ -86,18 +102,82 @@ fn whim_of(id: Size, calendar: Calendar) -> Whim {
 }
 
 fn Tank.end_night(edit self) {
-  for edit fish in @school {
-    fish.appetite = if fish.has_found_food() { :fed } else { :hungry }
+  @school = @school.map(fish => fish.at_dawn())
+  hungry = @school.filter(fish => fish.appetite == :hungry).map(fish => fish.id)
+  var night = Night {
+    number: @calendar.day() - 1,
+    fed_count: @school.size - hungry.size,
+    hungry,
+    hatched: [],
   }
+
+  for pair in copy @pairs {
+    fry = @fry_of(pair) else continue
+    night.hatched.push(fry.id)
+    @next_id += 1
+    @school.push(fry)
+    @part(pair.first)
+  }
+
+  @last_night = night
+}
+
+// A pair has a fry if both have eaten, and there's a berth for it.
+fn Tank.fry_of(self, pair: Pair) -> Fish? {
+  claim if result is some(fry) { fry.id == @next_id and @has_berth(fry.home) }
+
+  (first, second) = (try @fish(pair.first), try @fish(pair.second))
+  if first.appetite != :fed or second.appetite != :fed { return none }
+
+  var rng = random.stream(@seed, @next_id)
+  chance = Chance { takes_after_first: rng.chance(0.5), drift: rng.between(-1, 1) }
+  range = inherit(first.voice.range, second.voice.range, chance)
+  fry = Fish(@next_id, range, try @nursery_for(first), first.body.place)
+  Fish { ..fry, parents: pair, is_fry: true }
+}
+
+// A fry lives with its parents if it can, and otherwise in the first shelter that has room.
+pub fn Tank.nursery_for(self, parent: Fish) -> Size? {
+  claim if result is some(shelter) { @has_berth(shelter) }
+
+  if @has_berth(parent.home) { return parent.home }
+  for shelter in 0..@layout.shelters.size {
+    if @has_berth(shelter) { return shelter }
+  }
+
+  none
 }
 
 pub fn Tank.serve_dinner(edit self) { @calendar.skip_to_dusk() }
 pub fn Tank.move(edit self, piece: Piece, place: Point) { @layout.move(piece, place) }
 
-// Gives a fish another shelter, which it then swims to.
+// Gives a fish another shelter, which it then swims to. That ends its courtship.
 pub fn Tank.rehome(edit self, id: Int, shelter: Int) {
   at = @school.find_where(fish => fish.id == id) else fail Refusal.no_such_fish
   if @school[at].home == shelter { return }
   if not @has_berth(shelter) { fail Refusal.shelter_is_full }
   @school[at].home = shelter
+  @part(id)
+}
+
+// Sets two roommates courting, in place of any mates that they had.
+pub fn Tank.pair(edit self, first_id: Int, second_id: Int) {
+  first = @fish(first_id) else fail Refusal.no_such_fish
+  second = @fish(second_id) else fail Refusal.no_such_fish
+  if first.id == second.id or first.home != second.home { fail Refusal.living_apart }
+  if first.is_fry or second.is_fry { fail Refusal.too_young }
+
+  pair = Pair { first: first.id, second: second.id }
+  @part(first_id)
+  @part(second_id)
+  @pairs.push(pair)
+}
+
+pub fn Tank.part(edit self, id: Int) { @pairs.retain(pair => not pair.has(id)) }
+
+pub fn Tank.give_away(edit self, id: Int) {
+  at = @school.find_where(fish => fish.id == id) else fail Refusal.no_such_fish
+  if @school.size == 2 { fail Refusal.last_two }
+  _ = @school.remove(at)
+  @part(id)
 }

@@ -1,3 +1,4 @@
+import ./range { forecast }
 import ./voice { ticks_a_second }
 
 fn Tank.run(edit self, seconds: Int) {
@@ -63,6 +64,7 @@ test "fish go to their feeders at night, and home again by day" {
 
 test "a shelter takes four fish, and a refused move changes nothing" {
   var tank = Tank()
+  tank.next_id = 5
   tank.school.push(Fish(4, tank.school[0].voice.range, 1, Point {}))
   tank.rehome(3, 0)
   tank.rehome(3, 0)
@@ -70,4 +72,87 @@ test "a shelter takes four fish, and a refused move changes nothing" {
   expect tank.rehome(4, 2) fails Refusal.shelter_is_full
   expect tank.rehome(9, 1) fails Refusal.no_such_fish
   expect tank.school.map(fish => fish.home) == [0, 0, 0, 0, 1]
+}
+
+// Ada and Bo are courting in one shelter, and Cleo has joined Dov in the other.
+fn courting_tank(seed: Int = 0) -> Tank {
+  var tank = Tank(seed: seed)
+  tank.rehome(2, 1)
+  tank.pair(0, 1)
+  tank
+}
+
+test "a pair that both eat have one fry, in their own shelter" {
+  var tank = courting_tank()
+  tank.dine()
+  expect tank.last_night == Night { number: 1, fed_count: 4, hungry: [], hatched: [4] }
+  expect tank.school[4].home == 0 and tank.school[4].parents == Pair { first: 0, second: 1 }
+  expect tank.pair(0, 4) fails Refusal.too_young
+  tank.dine()
+  expect tank.school.size == 5 and tank.pairs.is_empty()
+}
+
+test "different tanks hatch every range that was forecast, and no other" {
+  var hatched = Set<Range>()
+  for seed in 0..40 {
+    var tank = courting_tank(seed: seed)
+    tank.pair(2, 3)
+    for edit fish in tank.school { fish.appetite = :fed }
+    hatched.add(tank.fry_of(tank.pairs[1])?.voice.range else panic("no fry"))
+  }
+
+  expected = forecast(Tank().school[2].voice.range, Tank().school[3].voice.range)
+  expect hatched.size == expected.size and expected.all(range => hatched.has(range))
+}
+
+test "a pair has no fry if either is hungry, and goes on courting" {
+  var tank = courting_tank()
+  for edit fish in tank.school { fish.clear_ticks = 180 }
+  tank.school[each(0, 1)].clear_ticks = 179
+  tank.end_night()
+  expect tank.school.size == 4 and tank.pairs.size == 1
+}
+
+test "the last berth goes to one pair's fry, and the other pair waits" {
+  var tank = courting_tank()
+  tank.pair(2, 3)
+  for home in [0, 0, 1] {
+    tank.next_id += 1
+    tank.school.push(Fish(tank.next_id - 1, tank.school[0].voice.range, home, Point {}))
+  }
+
+  for edit fish in tank.school { fish.clear_ticks = 180 }
+  tank.end_night()
+  expect (tank.residents(0).size, tank.residents(1).size) == (4, 4)
+  expect tank.pairs == [Pair { first: 2, second: 3 }]
+}
+
+test "only the courting pair chirp" {
+  var tank = courting_tank(), chirpers = Set<Int>()
+  for _ in 0..8 * ticks_a_second {
+    tank.tick()
+    for fish in tank.school.filter(fish => fish.voice.is_chirping) { chirpers.add(fish.id) }
+  }
+
+  expect chirpers == Set.of([0, 1])
+}
+
+test "a courtship ends when either fish moves, leaves or takes another mate" {
+  var tank = Tank()
+  tank.pair(0, 1)
+  tank.pair(2, 1)
+  expect tank.pairs == [Pair { first: 2, second: 1 }]
+  if each(true, false) { tank.rehome(1, 1) } else { tank.give_away(2) }
+  expect tank.pairs.is_empty()
+  expect tank.pair(0, 3) fails Refusal.living_apart
+  expect tank.pair(0, 0) fails Refusal.living_apart
+}
+
+test "the last two fish can't be given away" {
+  var tank = Tank()
+  tank.give_away(0)
+  expect tank.give_away(0) fails Refusal.no_such_fish
+  tank.give_away(2)
+  expect tank.give_away(1) fails Refusal.last_two
+  expect tank.school.map(fish => fish.id) == [1, 3]
 }
