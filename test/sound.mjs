@@ -86,4 +86,8 @@ await withPage(prepare, async run => {
 
   await run(`press("Sound")`);
   expectTones(await run("record()"), [261, 329.99, 267, 395.96]);
+
+  // Without Bo, there's one tone fewer.
+  await run(`press("Bo").then(() => press("Give away…")).then(() => press("Give away"))`);
+  expectTones(await run("record()"), [261, 267, 395.96]);
 });

@@ -1,10 +1,12 @@
 // A tank of electric fish, which its keeper tends by ear.
 import icons { Icon }
+import widgets/dialog
 import widgets/toasts
 import ./aquarium { Aquarium }
 import ./card { Card }
 import ./game
 import ./hand
+import ./news { News }
 import ./roster { Roster }
 import ./sound
 
@@ -20,11 +22,13 @@ view Page() {
     </header>
     <main>
       <div class="tending">
+        <News/>
         <div class="stage"><Aquarium/><sound.Invitation/></div>
         <Card/>
       </div>
       <aside><Roster/></aside>
     </main>
+    <dialog.ConfirmDialog/>
     <toasts.ToastList/>
   </div>
 }

@@ -34,7 +34,10 @@ pub view Aquarium() {
       </Hanging>
     }
     if game.chosen is some(fish) { <marks.Senses fish={fish}/> }
-    for fish in game.tank.school { <FishPicture fish={fish} seconds={@seconds}/> }
+    for fish in game.tank.school {
+      is_courting = game.tank.pairs.any(pair => pair.has(fish.id))
+      <FishPicture fish={fish} seconds={@seconds} is_courting={is_courting}/>
+    }
     for jam in game.jams key (jam.first.id, jam.second.id) { <marks.Throb jam={jam}/> }
     if game.chosen is some(fish) { <marks.NameTag fish={fish}/> }
     if hand.grip is some(grip) { <marks.Lead grip={grip}/> }

@@ -2,6 +2,7 @@
 import icons { Icon }
 import ./chord { in_hertz }
 import ./color { hue_of }
+import ./courtship { mate_of }
 import ./describe
 import ./fish { Fish }
 import ./game
@@ -12,7 +13,20 @@ pub view Card() {
   <section class="fish-card" aria-label="Chosen fish" tabindex="-1">
     if game.chosen is some(fish) {
       <Portrait fish={fish}/>
-      <div class="care"><Homes fish={fish}/></div>
+      <div class="care">
+        <Homes fish={fish}/>
+        <Mates fish={fish}/>
+        <p class="muted prospects">{describe.prospects(fish, game.tank)}</p>
+      </div>
+      <div class="extras">
+        <button
+          class="ghost small"
+          disabled={game.tank.school.size <= 2}
+          on.click={game.ask_to_give_away(fish.id)}
+        >
+          "Give away…"
+        </button>
+      </div>
       <button class="ghost icon small close" aria-label="Close" on.click={game.choose(none)}>
         <Icon name={icons.x}/>
       </button>
@@ -29,6 +43,7 @@ view Portrait(fish: Fish) {
 
   <div class="portrait pitched" style.--hue={hue_of(fish.voice.pitch)}>
     <h2>{fish.name()} <span>"{in_hertz(fish.voice.pitch).to_fixed(1)} Hz"</span></h2>
+    <p class="muted">{describe.lineage(fish)}</p>
     <p class="muted">{describe.range_of(fish)}</p>
     <p class.jammed={fish.voice.jammer(@heard) is not none}>{describe.doing(fish, @heard)}</p>
     <p class="muted">{describe.hearing(@heard)}</p>
@@ -46,6 +61,29 @@ view Homes(fish: Fish) {
         on.click={game.rehome(fish.id, shelter)}
       >
         {shelter_names[shelter]}
+      </button>
+    }
+  </div>
+}
+
+view Mates(fish: Fish) {
+  live mate = mate_of(fish.id, game.tank.pairs)
+  live suitors = game.tank.residents(fish.home)
+    .filter(other => other.id != fish.id and not other.is_fry and not fish.is_fry)
+
+  <div class="choices" role="group" aria-label="Mate">
+    <span>"Courts"</span>
+    <button class="small" aria-pressed={@mate is none} on.click={game.part(fish.id)}>
+      "Nobody"
+    </button>
+    for suitor in @suitors {
+      <button
+        class="small"
+        aria-label="Court {suitor.name()}"
+        aria-pressed={@mate == suitor.id}
+        on.click={game.pair(fish.id, suitor.id)}
+      >
+        {suitor.name()} <small>{suitor.voice.range.label()}</small>
       </button>
     }
   </div>

@@ -8,8 +8,12 @@ test "the card says what a fish is doing, and the tank shows who it hears" {
   expect tab.texts(css(".beat")) == ["6.0 Hz"]
   tab.click("Ada")
   expect tab.texts(css(".portrait h2 span")) == ["261.0 Hz"]
-  expect tab.texts(css(".portrait p"))
-    == ["Range C–E, 261 to 333 Hz", "Jammed by Cleo, who is 6.0 Hz away.", "Hears Bo and Cleo."]
+  expect tab.texts(css(".portrait p")) == [
+    "A founder of the tank",
+    "Range C–E, 261 to 333 Hz",
+    "Jammed by Cleo, who is 6.0 Hz away.",
+    "Hears Bo and Cleo.",
+  ]
   expect tab.count(css(".thread.strong")) == 2 and tab.texts(css(".name-tag")) == ["Ada"]
 
   tab.click("Dov")
@@ -30,4 +34,64 @@ test "moving a fish out ends the throb" {
   expect tab.texts(css(".roster button .reading")) == ["264", "330", "264", "396"]
   expect tab.count(css(".beat")) == 0 and tab.count(css(".caution")) == 0
   expect tab.is_visible("Humming C in peace.")
+}
+
+test "a pair court, and their fry hatches at dawn" {
+  tab = open_tab("/")
+  tab.set_frame_rate(5)
+  tab.click("Cleo")
+  tab.click("Reed")
+  tab.click("Ada")
+  expect not tab.is_visible("Court Cleo")
+  tab.click("Court Bo")
+  tab.click("Court Bo")
+  expect tab.count(css(".heart")) == 2
+  expect tab.is_visible("If both eat, a fry hatches at dawn, with the range A–C, C–E or E–G.")
+
+  tab.click("Serve dinner now")
+  wait(21s)
+  expect tab.texts(css(".news")) == ["Night 1: all 4 fish ate. Edie hatched."]
+  expect tab.count(css(".fish")) == 5 and tab.count(css(".heart")) == 0
+  tab.click("Edie")
+  expect tab.is_visible("Fry of Ada and Bo") and not tab.is_visible("Court Bo")
+}
+
+test "a courtship can be called off" {
+  tab = open_tab("/")
+  tab.click("Ada")
+  tab.click("Court Cleo")
+  expect tab.texts(css(".name:has(.courting)")) == ["Ada", "Cleo"]
+  tab.click("Nobody")
+  expect tab.count(css(".courting")) == 0
+}
+
+test "a full shelter can't be chosen" {
+  tab = open_tab("/")
+  tab.set_frame_rate(5)
+  tab.click("Cleo")
+  tab.click("Reed")
+  tab.click("Court Dov")
+  tab.click("Serve dinner now")
+  wait(21s)
+  tab.click("Ada")
+  tab.click("Reed")
+  tab.click("Bo")
+  expect tab.is_disabled("Reed")
+}
+
+test "a fish is given away only after a yes, and the last two stay" {
+  tab = open_tab("/")
+  tab.click("Ada")
+  tab.click("Give away…")
+  tab.click("Cancel")
+  expect tab.count(css(".fish")) == 4
+  for name in ["Bo", "Ada"] {
+    tab.click(name)
+    tab.click("Give away…")
+    tab.click("Give away")
+  }
+
+  expect tab.texts(css(".roster .name")) == ["Cleo", "Dov"] and tab.count(css(".portrait")) == 0
+  tab.click("Dov")
+  expect tab.is_disabled("Give away…")
 }

@@ -1,6 +1,9 @@
-// A fish's situation, in words.
+// What's going on in the tank, in words.
 import ./chord { in_hertz, letter_of }
+import ./courtship { mate_of }
 import ./fish { Fish, name_of }
+import ./range { forecast }
+import ./tank { Night, Tank }
 import ./voice { Signal }
 import ./words { listed }
 
@@ -8,6 +11,11 @@ pub fn range_of(fish: Fish) -> Text {
   range = fish.voice.range
   (floor, ceiling) = (in_hertz(range.floor()), in_hertz(range.ceiling()))
   "Range {range.label()}, {floor.to_fixed(0)} to {ceiling.to_fixed(0)} Hz"
+}
+
+pub fn lineage(fish: Fish) -> Text {
+  parents = fish.parents else return "A founder of the tank"
+  "{if fish.is_fry { "Fry" } else { "Child" }} of {name_of(parents.first)} and {name_of(parents.second)}"
 }
 
 pub fn doing(fish: Fish, heard: [Signal]) -> Text {
@@ -34,4 +42,28 @@ pub fn hearing(heard: [Signal]) -> Text {
 
 fn briefly(names: [Text]) -> Text {
   if names.size > 3 { "{names.size} fish" } else { listed(names) }
+}
+
+pub fn prospects(fish: Fish, tank: Tank) -> Text {
+  if fish.is_fry { return "A fry can court once it has had a dinner." }
+  mate_id =
+    mate_of(fish.id, tank.pairs) else return "A pair has to be two grown fish in one shelter."
+  mate = tank.fish(mate_id) else return ""
+  if tank.nursery_for(fish) is none { return "Every shelter is full, so no fry can hatch." }
+
+  ranges = forecast(fish.voice.range, mate.voice.range).map(range => range.label())
+  "If both eat, a fry hatches at dawn, with the range {listed(ranges, joiner: "or")}."
+}
+
+pub fn night(report: Night) -> Text {
+  hungry = report.hungry.map(id => name_of(id))
+  meals = if hungry.is_empty() {
+    "all {report.fed_count} fish ate"
+  } else {
+    "{briefly(hungry)} went hungry"
+  }
+
+  hatched = report.hatched.map(id => name_of(id))
+  "Night {report.number}: {meals}."
+    + (if hatched.is_empty() { "" } else { " {listed(hatched)} hatched." })
 }

@@ -1,5 +1,3 @@
-import ./tank { Tank }
-
 fn from(sender: Int, is_strong: Bool) -> Signal { Signal { sender, pitch: 500_00, is_strong } }
 
 test "strong and faint signals are told apart, and a crowd is counted" {
@@ -13,4 +11,9 @@ test "a fish between notes is sliding only while it hears someone" {
   while tank.school[0].voice.pitch < 290_00 { tank.tick() }
   expect doing(tank.school[0], [from(3, false)]) == "Sliding to E."
   expect doing(tank.school[0], []) == "Resting between notes."
+}
+
+test "a night's report names the hungry and the hatched" {
+  report = Night { number: 7, fed_count: 3, hungry: [0, 2], hatched: [5, 6] }
+  expect night(report) == "Night 7: Ada and Cleo went hungry. Finn and Gus hatched."
 }

@@ -1,6 +1,7 @@
 // The tank that's on the page. Only this file changes it.
+import widgets/dialog
 import widgets/toasts
-import ./fish { Fish }
+import ./fish { Fish, name_of }
 import ./hearing
 import ./layout { Piece }
 import ./point { Point }
@@ -43,6 +44,26 @@ pub fn move(piece: Piece, place: Point) { @tank.move(piece, place) }
 
 pub fn rehome(id: Int, shelter: Int) {
   @tank.rehome(id, shelter) catch refusal { explain(refusal) }
+}
+
+pub fn pair(first: Int, second: Int) {
+  @tank.pair(first, second) catch refusal { explain(refusal) }
+}
+
+pub fn part(id: Int) { @tank.part(id) }
+
+pub action ask_to_give_away(id: Size) {
+  skip if running
+
+  detail = "It goes to a friend's tank, and won't come back."
+  if await dialog.confirm(
+    "Give {name_of(id)} away?",
+    detail,
+    accept: "Give away",
+    is_destructive: true,
+  ) {
+    @tank.give_away(id) catch refusal { explain(refusal) }
+  }
 }
 
 fn explain(refusal: Refusal) { toasts.show(refusal.reason, kind: :warning) }

@@ -23,6 +23,7 @@ h3 { margin: 3px 6px 0; font: 600 0.68rem var(--font-sans); letter-spacing: 0.06
 p { margin: 2px 6px; font-size: 0.8rem; line-height: 1.3 }
 h3, .unused, .reading { color: var(--muted-foreground) }
 .caution, .hungry, .jammed .reading { color: var(--trouble) }
+.courting { color: #ffb3d1 }
 
 .name, .name span { display: flex; align-items: center; gap: 4px; white-space: nowrap }
 .reading { text-align: end; font-variant-numeric: tabular-nums }

@@ -73,6 +73,9 @@ view Row(fish: Fish) {
   >
     <span class="name">
       {fish.name()}
+      if game.tank.pairs.any(pair => pair.has(fish.id)) {
+        <span class="courting" title="Courting"><Icon name={icons.heart}/></span>
+      }
       if fish.appetite == :hungry {
         <span class="hungry" title="Went hungry"><Icon name={icons.frown}/></span>
       }
