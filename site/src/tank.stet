@@ -3,6 +3,7 @@ import random
 import ./calendar { Calendar }
 import ./courtship { Pair, serenaded_by }
 import ./fish { Fish }
+import ./goals { Goal, first_unmet }
 import ./hearing { reaches, signals_at }
 import ./layout { Layout, Piece }
 import ./point { Point }
@@ -19,6 +20,8 @@ pub table Refusal | reason: Str {
   living_apart    | "A pair has to be two fish that share a shelter."
   too_young       | "A fry can't court until it has had a dinner."
   last_two        | "The tank needs its last two fish."
+  none_to_hang    | "There are none left to hang."
+  no_water        | "There's no gap for it. Move the others closer together first."
 }
 
 // How a night went. The lists have the ids of fish.
@@ -30,6 +33,8 @@ pub type Tank {
   pub readonly calendar: Calendar = Calendar {},
   pub readonly pairs: List<Pair> = [],
   pub readonly last_night: Night? = none,
+  // This is none once every goal has been met.
+  pub readonly goal: Goal? = :peace,
   next_id: Size,
   // This decides what each fry inherits.
   seed: Int,
@@ -103,6 +108,7 @@ fn whim_of(id: Size, calendar: Calendar) -> Whim {
 
 fn Tank.end_night(edit self) {
   @school = @school.map(fish => fish.at_dawn())
+  @goal = first_unmet(@goal, @school)
   hungry = @school.filter(fish => fish.appetite == :hungry).map(fish => fish.id)
   var night = Night {
     number: @calendar.day() - 1,
@@ -150,6 +156,19 @@ pub fn Tank.nursery_for(self, parent: Fish) -> Size? {
 
 pub fn Tank.serve_dinner(edit self) { @calendar.skip_to_dusk() }
 pub fn Tank.move(edit self, piece: Piece, place: Point) { @layout.move(piece, place) }
+
+pub fn Tank.spare_shelters(self) -> Int { (@goal else :encore).shelters - @layout.shelters.size }
+pub fn Tank.spare_feeders(self) -> Int { (@goal else :encore).feeders - @layout.feeders.size }
+
+pub fn Tank.hang_shelter(edit self) {
+  if @spare_shelters() <= 0 { fail Refusal.none_to_hang }
+  if not @layout.add_shelter() { fail Refusal.no_water }
+}
+
+pub fn Tank.hang_feeder(edit self) {
+  if @spare_feeders() <= 0 { fail Refusal.none_to_hang }
+  if not @layout.add_feeder() { fail Refusal.no_water }
+}
 
 // Gives a fish another shelter, which it then swims to. That ends its courtship.
 pub fn Tank.rehome(edit self, id: Int, shelter: Int) {

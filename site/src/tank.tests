@@ -156,3 +156,13 @@ test "the last two fish can't be given away" {
   expect tank.give_away(1) fails Refusal.last_two
   expect tank.school.map(fish => fish.id) == [1, 3]
 }
+
+test "a shelter can be hung only once it has been earned, and only once" {
+  var tank = Tank()
+  expect tank.hang_shelter() fails Refusal.none_to_hang
+  tank.goal = :choir
+  tank.hang_shelter()
+  expect tank.hang_shelter() fails Refusal.none_to_hang
+  expect tank.hang_feeder() fails Refusal.none_to_hang
+  expect tank.layout.shelters.size == 3
+}
