@@ -6,7 +6,7 @@ import ./aquarium { Aquarium }
 import ./card { Card }
 import ./game
 import ./hand
-import ./news { News }
+import ./progress { Progress, Spares }
 import ./roster { Roster }
 import ./sound
 
@@ -22,8 +22,8 @@ view Page() {
     </header>
     <main>
       <div class="tending">
-        <News/>
-        <div class="stage"><Aquarium/><sound.Invitation/></div>
+        <Progress/>
+        <div class="stage"><Aquarium/><Spares/><sound.Invitation/></div>
         <Card/>
       </div>
       <aside><Roster/></aside>

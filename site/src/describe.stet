@@ -67,3 +67,24 @@ pub fn night(report: Night) -> Text {
   "Night {report.number}: {meals}."
     + (if hatched.is_empty() { "" } else { " {listed(hatched)} hatched." })
 }
+
+// What to say on the morning after a goal is met.
+pub fn success(tank: Tank) -> Text {
+  if tank.goal is none {
+    return "Eighteen fish, and not a throb among them. The tank is perfect."
+  }
+
+  if tank.goal == :encore {
+    return "The whole chord! Every note is sounding, and every fish is fed."
+  }
+
+  if tank.spare_feeders() > 0 {
+    return "Goal met. You have a new shelter and a new feeder to hang."
+  }
+
+  if tank.spare_shelters() > 0 {
+    "Goal met. You have a new shelter to hang."
+  } else {
+    "Goal met. Every fish found its dinner."
+  }
+}

@@ -1,6 +1,7 @@
 // The tank that's on the page. Only this file changes it.
 import widgets/dialog
 import widgets/toasts
+import ./describe
 import ./fish { Fish, name_of }
 import ./hearing
 import ./layout { Piece }
@@ -33,14 +34,30 @@ task keep_time {
     // Rounding to the nearest tick keeps a 60 Hz screen at one tick for each frame.
     while owed_ms >= tick_ms / 2.0 {
       owed_ms -= tick_ms
-      @tank.tick()
+      tick()
     }
+  }
+}
+
+fn tick() {
+  goal = copy @tank.goal
+  @tank.tick()
+  if @tank.goal != goal {
+    toasts.show(describe.success(@tank), kind: :success, duration: 9s)
   }
 }
 
 pub fn serve_dinner() { @tank.serve_dinner() }
 pub fn choose(id: Int?) { @chosen_id = id }
 pub fn move(piece: Piece, place: Point) { @tank.move(piece, place) }
+
+pub fn hang_shelter() {
+  @tank.hang_shelter() catch refusal { explain(refusal) }
+}
+
+pub fn hang_feeder() {
+  @tank.hang_feeder() catch refusal { explain(refusal) }
+}
 
 pub fn rehome(id: Int, shelter: Int) {
   @tank.rehome(id, shelter) catch refusal { explain(refusal) }
