@@ -1,4 +1,5 @@
 // The picture of the tank.
+import ./ear
 import ./fish_picture { FishPicture }
 import ./furniture { Feeder, Hanging, Shelter }
 import ./game
@@ -41,5 +42,6 @@ pub view Aquarium() {
     for jam in game.jams key (jam.first.id, jam.second.id) { <marks.Throb jam={jam}/> }
     if game.chosen is some(fish) { <marks.NameTag fish={fish}/> }
     if hand.grip is some(grip) { <marks.Lead grip={grip}/> }
+    if ear.place is some(place) { <marks.Ear place={place}/> }
   </svg>
 }

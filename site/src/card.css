@@ -24,6 +24,6 @@ h2 span { margin-inline-start: 10px; font: 0.9rem var(--font-sans); font-variant
 .care { flex: 1 1 18rem; display: grid; align-content: start; gap: 7px }
 .choices { display: flex; flex-wrap: wrap; align-items: center; gap: 5px }
 .choices > span:first-child { width: 4.2rem; color: var(--muted-foreground) }
-.choices [aria-pressed="true"] { background: var(--primary); color: var(--primary-foreground) }
+[aria-pressed="true"] { background: var(--primary); color: var(--primary-foreground) }
 .choices small { color: inherit; opacity: 0.75 }
 .extras { display: flex; flex-direction: column; justify-content: end; gap: 4px }

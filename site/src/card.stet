@@ -4,6 +4,7 @@ import ./chord { in_hertz }
 import ./color { hue_of }
 import ./courtship { mate_of }
 import ./describe
+import ./ear
 import ./fish { Fish }
 import ./game
 import ./hearing { signals_at }
@@ -19,6 +20,9 @@ pub view Card() {
         <p class="muted prospects">{describe.prospects(fish, game.tank)}</p>
       </div>
       <div class="extras">
+        <button class="small" aria-pressed={ear.is_following} on.click={ear.toggle_following()}>
+          <Icon name={icons.ear}/>"Listen close"
+        </button>
         <button
           class="ghost small"
           disabled={game.tank.school.size <= 2}
@@ -32,7 +36,7 @@ pub view Card() {
       </button>
     } else {
       <p class="hint">
-        "Drag shelters and feeders about, and drag a fish to rehome it. Click one to meet it."
+        "Drag shelters and feeders about, and drag a fish to rehome it. Click one to meet it, or press the open water to listen there."
       </p>
     }
   </section>

@@ -7,6 +7,7 @@ path { fill: none; stroke-linecap: round }
 .thread.strong { stroke-opacity: 0.8; stroke-width: 2; stroke-dasharray: none }
 .throb { fill: none; stroke: var(--trouble); stroke-width: 2 }
 .lead { stroke: #fff; stroke-width: 2.5; stroke-dasharray: 1 8 }
+.earshot { fill: none; stroke: #fff; stroke-opacity: 0.3; stroke-width: 1.5 }
 .lure { fill: #fff }
 .welcome { fill: #ffffff14; stroke: var(--peace); stroke-width: 3 }
 .welcome.full { stroke: var(--trouble) }

@@ -6,6 +6,7 @@ import ./game
 import ./grip { Grip }
 import ./hearing { Jam, signals_at }
 import ./layout { radius }
+import ./mix { earshot }
 import ./point { Point }
 import ./seating
 
@@ -84,4 +85,16 @@ pub view Lead(grip: Grip) {
       />
     }
   }
+}
+
+// The water dims, apart from where the keeper is listening.
+pub view Ear(place: Point) {
+  <g class="ear" transform="translate({place.x.to_fixed(0)} {place.y.to_fixed(0)})">
+    <radialGradient id="hush" gradientUnits="userSpaceOnUse" cx="0" cy="0" r="230">
+      <stop offset="0.4" stop-color="#02080f" stop-opacity="0"/>
+      <stop offset="1" stop-color="#02080f" stop-opacity="0.62"/>
+    </radialGradient>
+    <circle r="2400" fill="url(#hush)"/>
+    <circle class="earshot" r={earshot}/>
+  </g>
 }

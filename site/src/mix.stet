@@ -2,30 +2,51 @@
 // is jammed, so a throb can only be two of these tones beating against each other.
 import ./fish { Fish }
 import ./layout { width }
+import ./point { Point }
 
 // Loudness is counted in parts of this, which is the most that the speaker can play undistorted.
 pub const full_scale = 10_000
 
-// A small school isn't turned up any louder than one of this size.
-const smallest_share = 6
+// How much of the mix a fish gets, beside the others. Even the furthest is never quite lost.
+const full_weight = 100
+type Weight = Int where 2 <= it <= full_weight
+
+// A small school isn't turned up any louder than six fish would be.
+const least_total_weight = 6 * full_weight
+
+// A fish this far from the keeper's ear is at half of its weight.
+pub const earshot = 130.0
 
 // `pan` runs from -1 on the left to 1 on the right.
 pub data Tone { fish: Int, pitch: Int, loudness: Int, pan: F64 }
 
-pub fn tones(school: [Fish]) -> List<Tone> {
+// `ear` is where the keeper is listening, or none for the whole tank at once.
+pub fn tones(school: [Fish], ear: Point? = none) -> List<Tone> {
   claim result.size == school.size
   claim every at, fish in school {
     result[at].fish == fish.id and result[at].pitch == fish.voice.sounding()
   }
 
-  // Distortion would add tones that no fish makes.
-  claim every tone in result { tone.loudness * school.size <= full_scale }
+  // In a school of any size that the tank can hold, no fish is silent.
+  claim if school.size <= 200 {
+    every tone in result { tone.loudness > 0 }
+  }
 
-  share = full_scale / max(school.size, smallest_share)
+  // Distortion would add tones that no fish makes.
+  claim result.sum(tone => tone.loudness) <= full_scale
+
+  total = school.sum(fish => weight(fish.body.place, ear))
+  unit = max(total, least_total_weight)
   school.map(fish => Tone {
     fish: fish.id,
     pitch: fish.voice.sounding(),
-    loudness: share,
+    loudness: full_scale * weight(fish.body.place, ear) / unit,
     pan: (fish.body.place.x / width - 0.5) * 1.2,
   })
+}
+
+// This falls off smoothly, so that a fish that's rocking in place doesn't seem to throb.
+fn weight(place: Point, ear: Point?) -> Weight {
+  distance = place.distance_to(ear else return full_weight)
+  (F64(full_weight) / (1.0 + (distance / earshot).powi(4))).to_int_clamped(2, full_weight)
 }

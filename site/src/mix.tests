@@ -7,3 +7,8 @@ test "each fish is heard at its own pitch, on its own side of the tank" {
   expect heard.map(tone => tone.pan < 0.0) == [true, true, true, false]
   expect heard.all(tone => tone.loudness == 1666)
 }
+
+test "listening in one place turns the far fish down, but not off" {
+  heard = tones(Tank().school, ear: Point { x: 690.0, y: 340.0 })
+  expect heard.map(tone => tone.loudness) == [33, 33, 33, 1666]
+}

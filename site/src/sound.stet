@@ -1,15 +1,13 @@
 // Keeps the speaker playing the tank, for as long as the sound is on.
 import icons { Icon }
 import widgets/toasts
-import ./game
-import ./mix
+import ./ear
 import ./speaker { Speaker }
 
 var speaker: Speaker? = none
 var is_on = false
 var volume = 70
 
-pub live tones = mix.tones(game.tank.school)
 pub live has_been_on = @speaker is not none
 
 pub fn toggle() {
@@ -22,10 +20,10 @@ pub fn toggle() {
 }
 
 task follow_tank {
-  restart on @tones, @is_on
+  restart on ear.tones, @is_on
 
   if edit @speaker is some(open) {
-    open.play(if @is_on { @tones } else { [] })
+    open.play(if @is_on { ear.tones } else { [] })
   }
 }
 
