@@ -8,6 +8,7 @@ import ./game
 import ./hand
 import ./progress { Progress, Spares }
 import ./roster { Roster }
+import ./scope { Scope }
 import ./sound
 
 view Page() {
@@ -26,7 +27,7 @@ view Page() {
         <div class="stage"><Aquarium/><Spares/><sound.Invitation/></div>
         <Card/>
       </div>
-      <aside><Roster/></aside>
+      <aside><Scope/><Roster/></aside>
     </main>
     <dialog.ConfirmDialog/>
     <toasts.ToastList/>

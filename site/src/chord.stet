@@ -34,9 +34,37 @@ pub table letter_of(note: Note) -> Str {
 
 pub fn in_hertz(pitch: Int) -> F64 { F64(pitch) / F64(hertz) }
 
+// The notes go from the bottom up. An unbroken run of three or more has a name, and any others are
+// spelled out.
+pub fn name_of_chord(notes: [Int]) -> Text {
+  letters = notes.map(note => letter_of(note))
+  name_of_run(letters.join(""))
+    else (if notes.is_empty() { "Sliding" } else { letters.join(" · ") })
+}
+
+table name_of_run(letters: Str) -> Str? {
+  "FAC"     => "F major"
+  "FACE"    => "F major 7"
+  "FACEG"   => "F major 9"
+  "FACEGB"  => "F major 9 ♯11"
+  "FACEGBD" => "F major 13 ♯11"
+  "ACE"     => "A minor"
+  "ACEG"    => "A minor 7"
+  "ACEGB"   => "A minor 9"
+  "ACEGBD"  => "A minor 11"
+  "CEG"     => "C major"
+  "CEGB"    => "C major 7"
+  "CEGBD"   => "C major 9"
+  "EGB"     => "E minor"
+  "EGBD"    => "E minor 7"
+  "GBD"     => "G major"
+  else      => none
+}
+
 // Every note is more than 40 Hz above the one below it, which is too far apart to throb.
 claim every note in 1..=top_note { pitch_of(note) - pitch_of(note - 1) > 40 * hertz }
 
+expect name_of_chord([1, 2, 3, 4]) == "A minor 7" and name_of_chord([2, 4]) == "C · G"
 expect letter_of(3) == "E" and in_hertz(pitch_of(3)) == 330.0
 
 test "each note is a pure major or minor third above the last" {
