@@ -20,6 +20,14 @@ view Page() {
       </hgroup>
       <Timetable/>
       <sound.SoundControls/>
+      <button
+        class="ghost icon"
+        aria-label="New tank"
+        title="New tank"
+        on.click={game.ask_to_start_over()}
+      >
+        <Icon name={icons.rotate_ccw}/>
+      </button>
     </header>
     <main>
       <div class="tending">

@@ -1,4 +1,5 @@
 // How a fish moves through the water.
+import json { Json }
 import ./point { Point }
 import ./voice { ticks_a_second }
 
@@ -6,6 +7,7 @@ const top_speed = 170.0
 
 // `gaze` is the way that the fish points. It passes through zero as the fish turns round.
 pub data Body { place: Point, velocity: Point = Point {}, gaze: Point = Point { x: 1.0 } }
+pub Body is Json
 
 // Where a fish wants to be, and which way it wants to point once it's there.
 pub data Pose { place: Point, gaze: Point }

@@ -1,4 +1,5 @@
 // The tank's days and nights. Electric fish rest by day, and come out to eat in the dark.
+import json { Json }
 import ./voice { ticks_a_second }
 
 pub const day_ticks = 24 * ticks_a_second
@@ -6,6 +7,7 @@ pub const night_ticks = 20 * ticks_a_second
 const cycle_ticks = day_ticks + night_ticks
 
 pub data Calendar { ticks: Size = 0 }
+pub Calendar is Json
 
 // The first day is 1, and its night has the same number.
 pub fn Calendar.day(self) -> Int { @ticks / cycle_ticks + 1 }

@@ -1,4 +1,5 @@
 // Pairs of fish, and the duet that they chirp while they court.
+import json { Json }
 import ./calendar { Calendar }
 import ./voice { ticks_a_second }
 
@@ -6,6 +7,7 @@ const duet_ticks = 4 * ticks_a_second
 const chirp_ticks = 5
 
 pub data Pair { first: Size, second: Size }
+pub Pair is Json
 
 pub fn Pair.has(self, id: Int) -> Bool { @first == id or @second == id }
 

@@ -1,3 +1,4 @@
+import json { Json }
 import ./body { Body }
 import ./courtship { Pair }
 import ./point { Point }
@@ -15,6 +16,7 @@ const names: List<Text> = [
 
 // How the last night went for a fish. A new one hasn't had a night yet.
 pub type Appetite = new | fed | hungry
+pub Appetite is Json
 
 pub data Fish {
   key id: Size,
@@ -27,6 +29,8 @@ pub data Fish {
   // A fry grows up with its first dinner.
   is_fry: Bool = false,
 }
+
+pub Fish is Json
 
 pub fn Fish.new(id: Size, range: Range, home: Size, place: Point) -> Fish {
   claim result.id == id and result.home == home and result.voice.range == range

@@ -1,4 +1,5 @@
 // The tank that's on the page. Only this file changes it.
+import storage
 import widgets/dialog
 import widgets/toasts
 import ./describe
@@ -14,7 +15,10 @@ const tick_ms = 1000.0 / F64(ticks_a_second)
 // A hidden tab gets no frames, so a longer gap than this counts as only this long.
 const longest_frame_ms = 250.0
 
-pub var tank = Tank(seed: Random.below(1_000_000_000))
+// When another tab saves the tank, this one takes that up, so that neither undoes the other's work.
+live saved = storage.slot<Tank?>("tank", none, on.outside_change: take_up_saved())
+
+pub var tank: Tank = @saved.value else new_tank()
 
 // The fish that the keeper is looking at.
 pub var chosen_id: Int? = none
@@ -23,6 +27,12 @@ pub live chosen: Fish? = @tank.school.first_where(fish => @chosen_id == fish.id)
 // The tank changes with every tick, and its layout seldom does. What follows this is redrawn less.
 pub live furniture = @tank.layout
 pub live jams = hearing.jams(@tank.school, @furniture)
+
+fn new_tank() -> Tank { Tank(seed: Random.below(1_000_000_000)) }
+
+fn take_up_saved() {
+  if @saved.value is some(theirs) { @tank = theirs }
+}
 
 task keep_time {
   var last_frame = await Window.next_frame(), owed_ms = 0.0
@@ -42,45 +52,46 @@ task keep_time {
 fn tick() {
   goal = copy @tank.goal
   @tank.tick()
+  if @tank.calendar.is_dawn() { save() }
   if @tank.goal != goal {
     toasts.show(describe.success(@tank), kind: :success, duration: 9s)
   }
 }
 
-pub fn serve_dinner() { @tank.serve_dinner() }
+fn save() { @saved.set(@tank) }
+
+// Makes one of the keeper's changes and saves it, or says why it can't be made.
+fn tend(change: fn(edit Tank) fails Refusal) {
+  change(edit @tank) catch refusal { return toasts.show(refusal.reason, kind: :warning) }
+  save()
+}
+
 pub fn choose(id: Int?) { @chosen_id = id }
-pub fn move(piece: Piece, place: Point) { @tank.move(piece, place) }
-
-pub fn hang_shelter() {
-  @tank.hang_shelter() catch refusal { explain(refusal) }
-}
-
-pub fn hang_feeder() {
-  @tank.hang_feeder() catch refusal { explain(refusal) }
-}
-
-pub fn rehome(id: Int, shelter: Int) {
-  @tank.rehome(id, shelter) catch refusal { explain(refusal) }
-}
-
-pub fn pair(first: Int, second: Int) {
-  @tank.pair(first, second) catch refusal { explain(refusal) }
-}
-
-pub fn part(id: Int) { @tank.part(id) }
+pub fn serve_dinner() { tend(it => it.serve_dinner()) }
+pub fn move(piece: Piece, place: Point) { tend(it => it.move(piece, place)) }
+pub fn hang_shelter() { tend(it => it.hang_shelter()) }
+pub fn hang_feeder() { tend(it => it.hang_feeder()) }
+pub fn rehome(id: Int, shelter: Int) { tend(it => it.rehome(id, shelter)) }
+pub fn pair(first: Int, second: Int) { tend(it => it.pair(first, second)) }
+pub fn part(id: Int) { tend(it => it.part(id)) }
 
 pub action ask_to_give_away(id: Size) {
   skip if running
 
+  question = "Give {name_of(id)} away?"
   detail = "It goes to a friend's tank, and won't come back."
-  if await dialog.confirm(
-    "Give {name_of(id)} away?",
-    detail,
-    accept: "Give away",
-    is_destructive: true,
-  ) {
-    @tank.give_away(id) catch refusal { explain(refusal) }
+  if await dialog.confirm(question, detail, accept: "Give away", is_destructive: true) {
+    tend(it => it.give_away(id))
   }
 }
 
-fn explain(refusal: Refusal) { toasts.show(refusal.reason, kind: :warning) }
+pub action ask_to_start_over() {
+  skip if running
+
+  detail = "Your fish and your goals will be lost."
+  if await dialog.confirm("Start a new tank?", detail, accept: "Start over", is_destructive: true) {
+    @tank = new_tank()
+    @chosen_id = none
+    save()
+  }
+}

@@ -1,4 +1,5 @@
 // What the keeper works toward, in order. A goal is met by a night on which every fish eats.
+import json { Json }
 import ./chord { top_note }
 import ./fish { Fish }
 
@@ -11,6 +12,8 @@ pub table Goal | fish: Int | notes: Int   | shelters: Int | feeders: Int | title
   chord        | 16        | top_note + 1 | 5             | 3            | "The whole chord"
   encore       | 18        | top_note + 1 | 5             | 3            | "Encore"
 }
+
+pub Goal is Json
 
 pub fn Goal.next(self) -> Goal? { Goal.all.get(Int(self) + 1) }
 

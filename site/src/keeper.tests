@@ -1,4 +1,5 @@
 // A plain-minded keeper plays the whole game, using only what the page offers.
+import json
 import random
 import ./goals { Goal }
 import ./layout { Piece }
@@ -72,7 +73,9 @@ test "the whole chord can be reached, from different beginnings" {
   expect tank.goal == :encore
 }
 
-test "the encore can be met too" {
+test "the encore can be met too, and the finished tank reads back as it was saved" {
   set_time_limit(120s)
-  expect played(5, until: none).goal is none
+  tank = played(5, until: none)
+  expect tank.goal is none
+  expect json.try_decode<Tank>(json.encode(tank)) == tank
 }

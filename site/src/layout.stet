@@ -1,4 +1,5 @@
 // The shelters and feeders that hang in the tank, and how far a signal carries among them.
+import json { Json }
 import ./point { Point }
 
 pub const width = 1000.0
@@ -34,6 +35,8 @@ pub fn Piece.title(self) -> Text {
 pub type Layout { pub readonly shelters: List<Point>, pub readonly feeders: List<Point> }
   claim 1 <= @shelters.size <= shelter_names.size
   claim 1 <= @feeders.size <= feeder_names.size
+
+pub Layout is Json
 
 pub fn Layout.new() -> Layout {
   claim result.shelters.size == 2
@@ -101,6 +104,9 @@ pub fn Layout.piece_at(self, point: Point) -> Piece? {
 // Moves a piece as near to `wanted` as the glass allows. It stays put if another is in the way.
 pub fn Layout.move(edit self, piece: Piece, wanted: Point) {
   claim @shelters.size == old @shelters.size and @feeders.size == old @feeders.size
+
+  // Another tab can start a new tank while a piece is being dragged in this one.
+  if not @pieces().has(piece) { return }
 
   place = inside_glass(wanted)
   if @room_for(piece, place) < 0.0 { return }

@@ -64,3 +64,9 @@ test "pieces never overlap" (steps: List<Step>) {
     }
   }
 }
+
+test "moving a piece that has gone changes nothing" {
+  var layout = Layout()
+  layout.move(:shelter(4), at(500.0, 120.0))
+  expect layout == Layout()
+}

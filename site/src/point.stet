@@ -1,5 +1,8 @@
+import json { Json }
+
 // A place in the tank, or a step across it, with y pointing down.
 pub data Point { x: F64 = 0.0, y: F64 = 0.0 }
+pub Point is Json
 pub Point is vector
 
 pub fn Point.length(self) -> F64 { (@x * @x + @y * @y).sqrt() }

@@ -1,4 +1,5 @@
 // The pitches that a fish can make, and how they pass from parents to their fry.
+import json { Json }
 import ./chord { Note, hertz, letter_of, pitch_of, top_note }
 
 // A range runs this far past its outermost notes.
@@ -6,6 +7,7 @@ pub const margin = 3 * hertz
 
 // A range covers two or three notes.
 pub data Range { lowest: Note, highest: Note } where 1 <= highest - lowest <= 2
+pub Range is Json
 
 pub fn Range.floor(self) -> Int { pitch_of(@lowest) - margin }
 pub fn Range.ceiling(self) -> Int { pitch_of(@highest) + margin }

@@ -1,4 +1,5 @@
 // The whole tank: what happens in it with each tick, and what its keeper can do.
+import json { Json }
 import random
 import ./calendar { Calendar }
 import ./courtship { Pair, serenaded_by }
@@ -26,6 +27,7 @@ pub table Refusal | reason: Str {
 
 // How a night went. The lists have the ids of fish.
 pub data Night { number: Int, fed_count: Int, hungry: List<Size>, hatched: List<Size> }
+pub Night is Json
 
 pub type Tank {
   pub readonly school: List<Fish>,
@@ -42,9 +44,12 @@ pub type Tank {
   claim @school.size >= 2
   claim every fish in @school { fish.id < @next_id }
   claim every fish in @school { fish.home < @layout.shelters.size }
+  // allow(slow-guard): A tank has berths for only twenty fish.
   claim every later in 0..@school.size {
     every earlier in 0..later { @school[earlier].id < @school[later].id }
   }
+
+pub Tank is Json
 
 // The tank starts with a problem to hear: three fish share a shelter, and have two notes among
 // them.

@@ -1,5 +1,6 @@
 // One fish's hum, and how it answers the signals that reach it. A voice knows nothing else about
 // the tank, so nothing else can move it.
+import json { Json }
 import ./chord { Note, Pitch, hertz, pitch_of }
 import ./range { Range, margin }
 
@@ -39,6 +40,8 @@ pub type Voice {
 }
   claim @range.holds(@pitch)
   claim @range.has_note(@note)
+
+pub Voice is Json
 
 // A new fish starts on its lowest note, or the one above.
 pub fn Voice.new(range: Range, accent: Accent, starts_higher: Bool = false) -> Voice {

@@ -1,0 +1,74 @@
+import json
+import test_tabs { BrowserTab, css, open_blank_tab, open_tab, role, wait }
+
+with test_tabs
+
+fn households(tab: BrowserTab) -> List<Text> { tab.texts(css(".roster h3")) }
+
+fn move_cleo(tab: BrowserTab) {
+  tab.click("Cleo")
+  tab.click("Reed")
+}
+
+test "the tank is as it was left after a reload" {
+  tab = open_tab("/")
+  tab.set_frame_rate(5)
+  move_cleo(tab)
+  tab.click("Court Dov")
+  tab.click("Serve dinner now")
+  wait(21s)
+  tab.reload()
+  expect households(tab) == ["Moss · 2 of 4", "Reed · 3 of 4"]
+  expect tab.texts(css(".news")) == ["Night 1: all 4 fish ate. Edie hatched."]
+  expect tab.is_visible("Start a family")
+}
+
+test "two tabs tend one tank, and neither undoes the other's work" {
+  (first, second) = (open_tab("/"), open_tab("/"))
+  move_cleo(first)
+  second.click("Ada")
+  second.click("Court Bo")
+  first.press_in("Reed shelter", "left")
+  for tab in [first, second] {
+    expect households(tab) == ["Moss · 2 of 4", "Reed · 2 of 4"] and tab.count(css(".heart")) == 2
+  }
+}
+
+test "starting over needs a yes, and lasts" {
+  tab = open_tab("/")
+  move_cleo(tab)
+  tab.click("New tank")
+  tab.click("Cancel")
+  expect households(tab) == ["Moss · 2 of 4", "Reed · 2 of 4"]
+  tab.click("New tank")
+  tab.click("Start over")
+  tab.reload()
+  expect households(tab) == ["Moss · 3 of 4", "Reed · 1 of 4"]
+}
+
+test "a save that breaks a rule isn't loaded" {
+  var smaller = Tank()
+  smaller.give_away(3)
+  good = json.encode(smaller)
+  (text, fish_count) = each(
+    (good, 3),
+    (good.replace(`"pitch":26394`, `"pitch":50000`), 4),
+    (good.replace(`"home":0`, `"home":2`), 4),
+    (good.replace(`"id":1`, `"id":0`), 4),
+    (good.first_bytes(40), 4),
+  )
+  tab = open_blank_tab()
+  tab.store(:local, "tank", text)
+  tab.visit("/")
+  expect tab.count(css(".fish")) == fish_count
+}
+
+test "the tank waits while its tab is hidden" {
+  tab = open_tab("/")
+  wait(500ms)
+  tab.hide()
+  wait(5m)
+  tab.show()
+  wait(100ms)
+  expect tab.texts(role(:timer)) == ["Day 1 · dinner in 24 s"]
+}
