@@ -1,6 +1,6 @@
 // The tank's days and nights. Electric fish rest by day, and come out to eat in the dark.
 import json { Json }
-import ./voice { ticks_a_second }
+import ./voice { Whim, ticks_a_second }
 
 pub const day_ticks = 24 * ticks_a_second
 pub const night_ticks = 20 * ticks_a_second
@@ -21,6 +21,12 @@ pub fn Calendar.ticks_left(self) -> Int {
 }
 
 pub fn Calendar.seconds_left(self) -> Int { @ticks_left().ceil_div(ticks_a_second) }
+
+// This only has to differ from fish to fish, and from tick to tick.
+pub fn Calendar.whim_for(self, id: Size) -> Whim {
+  (now, own) = (@ticks % 10_007, id % 10_007)
+  (now + 31 * own) * (now % 97 + own + 1) % 149
+}
 
 pub fn Calendar.skip_to_dusk(edit self) {
   claim @is_night() and @day() == old @day()

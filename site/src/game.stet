@@ -7,7 +7,8 @@ import ./fish { Fish, name_of }
 import ./hearing
 import ./layout { Piece }
 import ./point { Point }
-import ./tank { Refusal, Tank }
+import ./refusal { Refusal }
+import ./tank { Tank }
 import ./voice { ticks_a_second }
 
 const tick_ms = 1000.0 / F64(ticks_a_second)

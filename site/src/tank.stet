@@ -9,21 +9,11 @@ import ./hearing { reaches, signals_at }
 import ./layout { Layout, Piece }
 import ./point { Point }
 import ./range { Chance, Range, inherit }
+import ./refusal { Refusal }
 import ./routine
-import ./voice { Whim }
 
 // How many fish can live in one shelter.
 pub const berths = 4
-
-pub table Refusal | reason: Str {
-  no_such_fish    | "That fish has left the tank."
-  shelter_is_full | "That shelter is full."
-  living_apart    | "A pair has to be two fish that share a shelter."
-  too_young       | "A fry can't court until it has had a dinner."
-  last_two        | "The tank needs its last two fish."
-  none_to_hang    | "There are none left to hang."
-  no_water        | "There's no gap for it. Move the others closer together first."
-}
 
 // How a night went. The lists have the ids of fish.
 pub data Night { number: Int, fed_count: Int, hungry: List<Size>, hatched: List<Size> }
@@ -47,6 +37,18 @@ pub type Tank {
   // allow(slow-guard): A tank has berths for only twenty fish.
   claim every later in 0..@school.size {
     every earlier in 0..later { @school[earlier].id < @school[later].id }
+  }
+  // allow(slow-guard): It has at most five shelters.
+  claim every shelter in 0..@layout.shelters.size {
+    @school.count(fish => fish.home == shelter) <= berths
+  }
+  // Nothing that the keeper does can touch a voice. Only the passing of time can.
+  claim every method except [tick] {
+    every fish in @school {
+      every was in old @school {
+        if was.id == fish.id { identical(fish.voice, was.voice) }
+      }
+    }
   }
 
 pub Tank is Json
@@ -78,6 +80,27 @@ pub fn Tank.has_berth(self, shelter: Int) -> Bool {
 }
 
 pub fn Tank.tick(edit self) {
+  claim @school.size >= old @school.size
+
+  // Each voice answers the signals that reach its own position, and keeps its range.
+  claim every at, fish in old @school {
+    @school[at].id == fish.id
+      and @school[at].voice.range == fish.voice.range
+      and @school[at].voice == fish.voice.after(
+        signals_at(fish, old @school, old @layout),
+        (old @calendar).whim_for(fish.id),
+        calls_to: serenaded_by(fish.id, old @pairs, old @calendar),
+      )
+  }
+
+  // A fish that's jammed as the night ends goes hungry.
+  claim every at, fish in old @school {
+    if @calendar.is_dawn()
+        and fish.voice.jammer(signals_at(fish, old @school, old @layout)) is not none {
+      @school[at].appetite == :hungry
+    }
+  }
+
   // A fish that no signal reaches keeps its pitch.
   claim every at, fish in old @school {
     if not (old @school).any(other => reaches(other, fish, old @layout)) {
@@ -86,12 +109,15 @@ pub fn Tank.tick(edit self) {
   }
 
   @school = @school.map(fish => @a_tick_later(fish))
+  prove @school.map(fish => fish.home) == (old @school).map(fish => fish.home)
   @calendar.ticks += 1
   if @calendar.is_dawn() { @end_night() }
 }
 
 // Every fish answers the tank as it was, so the order of the school doesn't matter.
 fn Tank.a_tick_later(self, fish: Fish) -> Fish {
+  claim result.id == fish.id and result.home == fish.home
+
   heard = signals_at(fish, @school, @layout)
   can_feed = @calendar.is_night()
     and routine.is_at_feeder(fish, @layout)
@@ -99,19 +125,16 @@ fn Tank.a_tick_later(self, fish: Fish) -> Fish {
   calls_to = serenaded_by(fish.id, @pairs, @calendar)
   Fish {
     ..fish,
-    voice: fish.voice.after(heard, whim_of(fish.id, @calendar), calls_to),
+    voice: fish.voice.after(heard, @calendar.whim_for(fish.id), calls_to),
     body: fish.body.toward(routine.pose_for(fish, @school, @layout, @calendar)),
     clear_ticks: if can_feed { fish.clear_ticks + 1 } else { 0 },
   }
 }
 
-// This only has to differ from fish to fish, and from tick to tick.
-fn whim_of(id: Size, calendar: Calendar) -> Whim {
-  (now, own) = (calendar.ticks % 10_007, id % 10_007)
-  (now + 31 * own) * (now % 97 + own + 1) % 149
-}
-
 fn Tank.end_night(edit self) {
+  claim @school.size >= old @school.size and @calendar == old @calendar
+  claim every at, fish in old @school { identical(@school[at], fish.at_dawn()) }
+
   @school = @school.map(fish => fish.at_dawn())
   @goal = first_unmet(@goal, @school)
   hungry = @school.filter(fish => fish.appetite == :hungry).map(fish => fish.id)
@@ -136,6 +159,13 @@ fn Tank.end_night(edit self) {
 // A pair has a fry if both have eaten, and there's a berth for it.
 fn Tank.fry_of(self, pair: Pair) -> Fish? {
   claim if result is some(fry) { fry.id == @next_id and @has_berth(fry.home) }
+  claim if result is some(fry)
+      and @fish(pair.first) is some(one)
+      and @fish(pair.second) is some(other) {
+    any luck: Chance {
+      fry.voice.range == inherit(one.voice.range, other.voice.range, luck)
+    }
+  }
 
   (first, second) = (try @fish(pair.first), try @fish(pair.second))
   if first.appetite != :fed or second.appetite != :fed { return none }

@@ -1,0 +1,10 @@
+// Why something that the keeper tried can't be done.
+pub table Refusal | reason: Str {
+  no_such_fish    | "That fish has left the tank."
+  shelter_is_full | "That shelter is full."
+  living_apart    | "A pair has to be two fish that share a shelter."
+  too_young       | "A fry can't court until it has had a dinner."
+  last_two        | "The tank needs its last two fish."
+  none_to_hang    | "There are none left to hang."
+  no_water        | "There's no gap for it. Move the others closer together first."
+}
