@@ -6,6 +6,7 @@ import ./aquarium { Aquarium }
 import ./card { Card }
 import ./game
 import ./hand
+import ./help { Help }
 import ./progress { Progress, Spares }
 import ./roster { Roster }
 import ./scope { Scope }
@@ -20,6 +21,7 @@ view Page() {
       </hgroup>
       <Timetable/>
       <sound.SoundControls/>
+      <Help/>
       <button
         class="ghost icon"
         aria-label="New tank"

@@ -45,3 +45,11 @@ test "the roster gives each fish's pitch, and says who is squeezed" {
   expect tab.attribute(css("[aria-label=Dov] .dot"), "style") == "left: 66.7%;"
   expect tab.attribute(css("[aria-label=Dov] .range"), "style") == "left: 50.9%; right: 14.5%;"
 }
+
+test "the guide opens and closes" {
+  tab = open_tab("/")
+  tab.click("How it works")
+  expect tab.is_visible(role(:dialog, "Keeping humming fish"))
+  tab.click("Back to the tank")
+  expect tab.count(role(:dialog)) == 0
+}
