@@ -1,4 +1,10 @@
-.page { max-width: 1500px; margin-inline: auto; padding: 14px 20px 20px; background: none }
+/* The width follows the window's height, so that the tank and the card below it both show. */
+.page {
+  max-width: max(1200px, (100dvh - 286px) * 1000 / 580 + 404px);
+  margin-inline: auto;
+  padding: 14px 20px;
+  background: none;
+}
 
 header { display: flex; flex-wrap: wrap; align-items: center; gap: 8px 10px; margin-bottom: 12px }
 hgroup { margin-inline-end: auto }
@@ -29,7 +35,8 @@ main { display: grid; grid-template-columns: minmax(0, 1fr) 350px; align-items: 
 aside {
   display: flex;
   flex-direction: column;
-  max-height: calc(100dvh - 94px);
+  height: 0;
+  min-height: 100%;
   overflow: hidden;
   border: 1px solid var(--border);
   border-radius: 14px;
@@ -39,5 +46,14 @@ aside {
 @media (max-width: 900px) {
   .page { padding: 10px }
   main { grid-template-columns: minmax(0, 1fr) }
-  aside { max-height: none }
+  aside { height: auto }
+  hgroup { width: 100% }
+  header { gap: 6px }
+  .clock { margin-inline-end: auto }
+}
+
+@media (max-width: 600px) {
+  header { gap: 6px 2px }
+  .clock { flex: 1; font-size: 0.8rem; line-height: 1.15 }
+  h1 { font-size: 1.4rem }
 }

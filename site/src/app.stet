@@ -57,5 +57,5 @@ view Timetable() {
       "Day {@day} · dinner in {@seconds} s"
     }
   </p>
-  <button disabled={@is_night} on.click={game.serve_dinner()}>"Serve dinner now"</button>
+  <button disabled={@is_night} on.click={game.serve_dinner()}>"Serve dinner"</button>
 }

@@ -1,4 +1,7 @@
-import test_tabs { css, open_tab, role, wait }
+import json
+import test_tabs { BrowserTab, css, open_blank_tab, open_tab, role, wait }
+import ./goals { Goal }
+import ./keeper { played }
 
 with test_tabs
 
@@ -13,9 +16,9 @@ test "dinner comes by itself, or when it's served" {
   tab.set_frame_rate(5)
   wait(4500ms)
   expect tab.texts(role(:timer)) == ["Day 1 · dinner in 20 s"]
-  tab.click("Serve dinner now")
+  tab.click("Serve dinner")
   expect tab.texts(role(:timer)) == ["Night 1 · dawn in 20 s"]
-  expect tab.is_disabled("Serve dinner now")
+  expect tab.is_disabled("Serve dinner")
   wait(44500ms)
   expect tab.texts(role(:timer)) == ["Night 2 · dawn in 20 s"]
 }
@@ -52,4 +55,22 @@ test "the guide opens and closes" {
   expect tab.is_visible(role(:dialog, "Keeping humming fish"))
   tab.click("Back to the tank")
   expect tab.count(role(:dialog)) == 0
+}
+
+// Opens the page on the morning when a keeper has reached this goal.
+fn open_played(goal: Goal) -> BrowserTab {
+  tab = open_blank_tab()
+  tab.store(:local, "tank", json.encode(played(2, until: goal)))
+  tab.visit("/")
+  tab
+}
+
+test "a full tank fits a phone, with a fish chosen" {
+  set_time_limit(120s)
+  tab = open_played(:encore)
+  tab.resize(360, 740)
+  tab.click("Ada")
+  expect tab.count(css(".fish")) == tab.count(css(".roster button"))
+    and tab.count(css(".fish")) >= 16
+  expect not tab.overflows_horizontally(css("html"))
 }

@@ -11,7 +11,7 @@ import ./hearing { signals_at }
 import ./layout { shelter_names }
 
 pub view Card() {
-  <section class="fish-card" aria-label="Chosen fish" tabindex="-1">
+  <section id="card" class="fish-card" aria-label="Chosen fish" tabindex="-1">
     if game.chosen is some(fish) {
       <Portrait fish={fish}/>
       <div class="care">
@@ -35,19 +35,40 @@ pub view Card() {
         <Icon name={icons.x}/>
       </button>
     } else {
-      <p class="hint">
-        "Drag shelters and feeders about, and drag a fish to rehome it. Click one to meet it, or press the open water to listen there."
-      </p>
+      <Hints/>
     }
   </section>
+}
+
+view Hints() {
+  <ul class="hints">
+    <li>
+      <Icon name={icons.fish}/>
+      <b>"Meet a fish"</b>
+      "Click one to pair it up, or drag it to another shelter."
+    </li>
+    <li>
+      <Icon name={icons.move}/>
+      <b>"Arrange the tank"</b>
+      "Drag shelters and feeders. Fish eat at the nearest."
+    </li>
+    <li>
+      <Icon name={icons.ear}/>
+      <b>"Tend by ear"</b>
+      "Press on open water, and move about to find a throb."
+    </li>
+  </ul>
 }
 
 view Portrait(fish: Fish) {
   live heard = signals_at(fish, game.tank.school, game.furniture)
 
   <div class="portrait pitched" style.--hue={hue_of(fish.voice.pitch)}>
-    <h2>{fish.name()} <span>"{in_hertz(fish.voice.pitch).to_fixed(1)} Hz"</span></h2>
-    <p class="muted">{describe.lineage(fish)}</p>
+    <h2>
+      {fish.name()} <span>"{in_hertz(fish.voice.pitch).to_fixed(1)} Hz"</span> <small>
+        {describe.lineage(fish)}
+      </small>
+    </h2>
     <p class="muted">{describe.range_of(fish)}</p>
     <p class.jammed={fish.voice.jammer(@heard) is not none}>{describe.doing(fish, @heard)}</p>
     <p class="muted">{describe.hearing(@heard)}</p>

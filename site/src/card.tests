@@ -8,12 +8,8 @@ test "the card says what a fish is doing, and the tank shows who it hears" {
   expect tab.texts(css(".beat")) == ["6.0 Hz"]
   tab.click("Ada")
   expect tab.texts(css(".portrait h2 span")) == ["261.0 Hz"]
-  expect tab.texts(css(".portrait p")) == [
-    "A founder of the tank",
-    "Range C–E, 261 to 333 Hz",
-    "Jammed by Cleo, who is 6.0 Hz away.",
-    "Hears Bo and Cleo.",
-  ]
+  expect tab.texts(css(".portrait p"))
+    == ["Range C–E, 261 to 333 Hz", "Jammed by Cleo, who is 6.0 Hz away.", "Hears Bo and Cleo."]
   expect tab.count(css(".thread.strong")) == 2 and tab.texts(css(".name-tag")) == ["Ada"]
 
   tab.click("Dov")
@@ -48,7 +44,7 @@ test "a pair court, and their fry hatches at dawn" {
   expect tab.count(css(".heart")) == 2
   expect tab.is_visible("If both eat, a fry hatches at dawn, with the range A–C, C–E or E–G.")
 
-  tab.click("Serve dinner now")
+  tab.click("Serve dinner")
   wait(21s)
   expect tab.texts(css(".news")) == ["Night 1: all 4 fish ate. Edie hatched."]
   expect tab.count(css(".fish")) == 5 and tab.count(css(".heart")) == 0
@@ -71,7 +67,7 @@ test "a full shelter can't be chosen" {
   tab.click("Cleo")
   tab.click("Reed")
   tab.click("Court Dov")
-  tab.click("Serve dinner now")
+  tab.click("Serve dinner")
   wait(21s)
   tab.click("Ada")
   tab.click("Reed")

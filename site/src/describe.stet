@@ -14,7 +14,7 @@ pub fn range_of(fish: Fish) -> Text {
 }
 
 pub fn lineage(fish: Fish) -> Text {
-  parents = fish.parents else return "A founder of the tank"
+  parents = fish.parents else return "Founder"
   "{if fish.is_fry { "Fry" } else { "Child" }} of {name_of(parents.first)} and {name_of(parents.second)}"
 }
 
@@ -25,8 +25,12 @@ pub fn doing(fish: Fish, heard: [Signal]) -> Text {
     return "Jammed by {name_of(jammer.sender)}, who is {gap.to_fixed(1)} Hz away."
   }
 
-  if fish.voice.is_on_note() { return "Humming {letter} in peace." }
-  if heard.is_empty() { "Resting between notes." } else { "Sliding to {letter}." }
+  if fish.voice.is_in_tune() { return "Humming {letter} in peace." }
+  if heard.is_empty() {
+    "Out of tune, until it hears another fish."
+  } else {
+    "Sliding to {letter}."
+  }
 }
 
 pub fn hearing(heard: [Signal]) -> Text {
@@ -65,7 +69,7 @@ pub fn night(report: Night) -> Text {
 
   hatched = report.hatched.map(id => name_of(id))
   "Night {report.number}: {meals}."
-    + (if hatched.is_empty() { "" } else { " {listed(hatched)} hatched." })
+    + (if hatched.is_empty() { "" } else { " {briefly(hatched)} hatched." })
 }
 
 // What to say on the morning after a goal is met.

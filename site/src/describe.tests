@@ -10,7 +10,7 @@ test "a fish between notes is sliding only while it hears someone" {
   var tank = Tank()
   while tank.school[0].voice.pitch < 290_00 { tank.tick() }
   expect doing(tank.school[0], [from(3, false)]) == "Sliding to E."
-  expect doing(tank.school[0], []) == "Resting between notes."
+  expect doing(tank.school[0], []) == "Out of tune, until it hears another fish."
 }
 
 test "a night's report names the hungry and the hatched" {

@@ -11,7 +11,9 @@ pub const ticks_to_find_food = 3 * ticks_a_second
 const names: List<Text> = [
   "Ada", "Bo", "Cleo", "Dov", "Edie", "Finn", "Gus", "Hana", "Ivo", "Juno", "Kit", "Lulu", "Milo",
   "Nell", "Otto", "Pia", "Quill", "Rex", "Suki", "Theo", "Uma", "Volta", "Watt", "Xia", "Yara",
-  "Zed",
+  "Zed", "Amp", "Bea", "Coco", "Dot", "Ezra", "Faye", "Gil", "Hugo", "Iris", "Jules", "Koa", "Leo",
+  "Mina", "Noor", "Ohm", "Pip", "Quin", "Rosa", "Sol", "Tess", "Ugo", "Vera", "Wren", "Xavi",
+  "Yuki", "Zia",
 ]
 
 // How the last night went for a fish. A new one hasn't had a night yet.
@@ -56,4 +58,4 @@ pub fn Fish.at_dawn(self) -> Fish {
   }
 }
 
-expect [0, 25, 26, 53].map(id => name_of(id)) == ["Ada", "Zed", "Ada 2", "Bo 3"]
+expect [0, 25, 52, 105].map(id => name_of(id)) == ["Ada", "Zed", "Ada 2", "Bo 3"]

@@ -11,10 +11,10 @@ const heart = "M 0 -4 c -10 -7 -5 -14 0 -9 c 5 -5 10 2 0 9 Z"
 pub view FishPicture(fish: Fish, seconds: F64, is_courting: Bool) {
   <g
     class="fish pitched"
-    data-name={fish.name()}
     style.--hue={hue_of(fish.voice.sounding())}
     transform="translate({fish.body.place.x.to_fixed(1)} {fish.body.place.y.to_fixed(1)})"
   >
+    <title>{fish.name()}</title>
     <radialGradient id="glow-{fish.id}">
       <stop offset="0.2" stop-opacity="0.34"/>
       <stop offset="1" stop-opacity="0"/>

@@ -29,3 +29,5 @@
 }
 
 @keyframes sink { 15% { opacity: 0.9 } to { transform: translateY(34px) } }
+
+@media (max-width: 600px) { .tag { font-size: 28px } }

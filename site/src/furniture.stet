@@ -62,6 +62,6 @@ pub view Feeder(index: Int, place: Point, is_serving: Bool) {
         style.animation-delay="{-0.4 * F64(crumb)}s"
       />
     }
-    <text class="tag" y={radius + 20.0}>{feeder_names[index]}</text>
+    <text class="tag" y="50">{feeder_names[index]}</text>
   </g>
 }

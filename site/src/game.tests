@@ -15,7 +15,7 @@ test "the tank is as it was left after a reload" {
   tab.set_frame_rate(5)
   move_cleo(tab)
   tab.click("Court Dov")
-  tab.click("Serve dinner now")
+  tab.click("Serve dinner")
   wait(21s)
   tab.reload()
   expect households(tab) == ["Moss · 2 of 4", "Reed · 3 of 4"]

@@ -37,8 +37,8 @@ pub fn first_unmet(current: Goal?, school: [Fish]) -> Goal? {
 }
 
 pub fn Goal.request(self) -> Text {
-  "Feed a whole tank of {@fish} in one night"
-    + (if @notes > 0 { ", with all {@notes} notes sounding." } else { "." })
+  "Keep {@fish} fish or more, and feed them all in one night"
+    + (if @notes > 0 { ", on all {@notes} notes." } else { "." })
 }
 
 pub table advice(goal: Goal) -> Str {

@@ -13,7 +13,7 @@ pub view Help() {
     <Icon name={icons.circle_question_mark}/>
   </button>
   if @is_open {
-    <dialog.Dialog aria-label="Keeping humming fish" on.close={@is_open = false}>
+    <dialog.Dialog class="guide" aria-label="Keeping humming fish" on.close={@is_open = false}>
       <Guide/>
       <footer>
         <button class="primary" on.click={@is_open = false}>"Back to the tank"</button>
@@ -31,7 +31,7 @@ view Guide() {
   <dl>
     <dt>"Ranges"</dt>
     <dd>
-      "A fish is born with two or three notes, and never leaves them. Its color shows its pitch."
+      "A fish is born with two or three notes, and never leaves that range. Its color shows its pitch."
     </dd>
     <dt>"Throbbing"</dt>
     <dd>

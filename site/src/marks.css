@@ -21,3 +21,5 @@ text { font-size: 16px; font-weight: 600; text-anchor: middle; paint-order: stro
 }
 
 @keyframes throb { 50% { opacity: 0.45 } }
+
+@media (max-width: 600px) { text { font-size: 28px } }

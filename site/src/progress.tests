@@ -3,7 +3,7 @@ import test_tabs { BrowserTab, css, open_tab, role, wait }
 with test_tabs
 
 fn dine(tab: BrowserTab) {
-  tab.click("Serve dinner now")
+  tab.click("Serve dinner")
   wait(21s)
 }
 
@@ -20,7 +20,7 @@ test "a throbbing night meets no goal" {
 test "following the page's advice meets two goals, and earns a shelter" {
   tab = open_tab("/")
   tab.set_frame_rate(5)
-  expect tab.texts(css(".request")) == ["Feed a whole tank of 4 in one night."]
+  expect tab.texts(css(".request")) == ["Keep 4 fish or more, and feed them all in one night."]
   tab.click("Cleo")
   tab.click("Reed")
   dine(tab)

@@ -25,6 +25,8 @@ pub data Chance { takes_after_first: Bool, drift: Drift }
 pub fn inherit(first: Range, second: Range, chance: Chance) -> Range {
   claim result.span() == (if chance.takes_after_first { second } else { first }).span()
 
+  claim (result.lowest - (if chance.takes_after_first { first } else { second }).lowest).abs() <= 1
+
   // No fry can reach further than a note below its parents, or two above them.
   claim result.lowest >= min(first.lowest, second.lowest) - 1
   claim result.highest <= max(first.highest, second.highest) + 2

@@ -26,6 +26,9 @@ pub fn ribbons(tones: [Tone]) -> List<Ribbon> {
 
 pub fn Ribbon.pitch(self) -> Int { @tones.sum(tone => tone.pitch) / @tones.size }
 
+// Fish that share a note in peace differ by far less than this.
+pub fn Ribbon.throbs(self) -> Bool { @tones[@tones.size - 1].pitch - @tones[0].pitch >= hertz / 2 }
+
 // How loud the tones are together, this long after they were all in step.
 pub fn Ribbon.loudness_at(self, seconds: F64) -> F64 {
   var along = 0.0, across = 0.0
@@ -48,4 +51,9 @@ test "two tones 5 Hz apart cancel five times a second, and a lone tone is steady
     expect pair.loudness_at(F64(tenth) / 10.0).is_near(expected, 0.001)
     expect lone.loudness_at(F64(tenth) / 10.0) == 100.0
   }
+}
+
+test "a throb counts whether or not the fish can hear each other, but an accent doesn't" {
+  expect ribbons([tone_at(261_00), tone_at(264_00)])[0].throbs()
+  expect not ribbons([tone_at(263_94), tone_at(264_06)])[0].throbs()
 }

@@ -58,6 +58,13 @@ view Household(shelter: Int) {
   for fish in @residents { <Row fish={fish}/> }
 }
 
+// On a small screen the card may be out of sight, so choosing a fish scrolls to it.
+fn toggle(id: Int) {
+  if game.chosen_id == id { return game.choose(none) }
+  game.choose(id)
+  Window.scroll_into_view("card")
+}
+
 view Row(fish: Fish) {
   live range = fish.voice.range
   live pitch = fish.voice.sounding()
@@ -69,7 +76,7 @@ view Row(fish: Fish) {
     style.--hue={hue_of(@pitch)}
     aria-label={fish.name()}
     aria-pressed={game.chosen_id == fish.id}
-    on.click={game.choose(if game.chosen_id == fish.id { none } else { fish.id })}
+    on.click={toggle(fish.id)}
   >
     <span class="name">
       {fish.name()}

@@ -40,7 +40,8 @@ fn dining(fish: Fish, diners: [Fish], feeder: Point, seconds: F64) -> Pose {
   outward = Point { x: angle.cos(), y: angle.sin() }
   if fish.clear_ticks > 0 {
     nibble = if fish.has_found_food() { 3.0 * (seconds * 5.0 + seat * tau).sin() } else { 8.0 }
-    return Pose { place: feeder + outward * (60.0 + nibble), gaze: outward * -1.0 }
+    inward = Point { x: -0.6 * outward.x.sign(), y: -outward.y }
+    return Pose { place: feeder + outward * (60.0 + nibble), gaze: inward }
   }
 
   casting = (seconds * 1.6 + F64(fish.id)).sin()

@@ -12,7 +12,8 @@ const step = 3
 
 pub view Scope() {
   live notes = notes_of(game.tank.school)
-  live is_throbbing = not game.jams.is_empty()
+  live drawn = ribbons(ear.tones)
+  live is_throbbing = not game.jams.is_empty() or @drawn.any(ribbon => ribbon.throbs())
   live loudest = F64(ear.tones.map(tone => tone.loudness).max() else 1)
 
   <section class="scope" aria-label="Sound of the tank">
@@ -23,7 +24,7 @@ pub view Scope() {
       <p>"{ear.tones.size} fish, {ear.tones.size} tones"</p>
     </header>
     <svg viewBox="0 0 {width} {height}" role="img" aria-label="One second of the sound">
-      for index, ribbon in ribbons(ear.tones) key index {
+      for index, ribbon in @drawn key index {
         <path
           class="ribbon pitched"
           style.--hue={hue_of(ribbon.pitch())}
@@ -38,7 +39,7 @@ pub view Scope() {
 // that a crowded note doesn't cover its neighbors.
 fn outline(ribbon: Ribbon, loudest: F64) -> Text {
   middle = height - 8.0 - (height - 16.0) * height_in_chord(ribbon.pitch())
-  scale = 3.2 / (ribbon.loudness_at(0.0) * loudest).sqrt()
+  scale = 2.5 / (ribbon.loudness_at(0.0) * loudest).sqrt()
   var top = List<Text>(), bottom = List<Text>()
   for x in 0..=width by step {
     half = scale * ribbon.loudness_at(F64(x) / F64(width))

@@ -10,7 +10,7 @@ fn pinches(tab: BrowserTab) -> Int {
   middle = heights.max() else 0.0
   List
     .filled_by(heights.size - 1, at => at)
-    .count(at => heights[at] < middle - 2.0 and heights[at + 1] >= middle - 2.0)
+    .count(at => heights[at] < middle - 1.5 and heights[at + 1] >= middle - 1.5)
 }
 
 test "the scope draws a 6 Hz throb with six pinches, and names the chord once it's gone" {

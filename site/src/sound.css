@@ -10,3 +10,6 @@ input { width: 84px }
   font-size: clamp(0.85rem, 1.5vw, 1.1rem);
   box-shadow: 0 0 0 6px #4fd1c02b, 0 8px 40px #0008;
 }
+
+/* A phone has its own volume buttons. */
+@media (max-width: 600px) { input { display: none } }

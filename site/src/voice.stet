@@ -63,6 +63,8 @@ pub fn Voice.sounding(self) -> Int {
 
 pub fn Voice.is_on_note(self) -> Bool { (@pitch - pitch_of(@note)).abs() <= margin }
 
+pub fn Voice.is_in_tune(self) -> Bool { @pitch == pitch_of(@note) + @accent }
+
 pub fn Voice.is_jammed_by(self, signal: Signal) -> Bool {
   signal.is_strong and (signal.pitch - @pitch).abs() < jam_width
 }
@@ -149,7 +151,7 @@ pub proof fn leans_away(voice: Voice, heard: [Signal], whim: Whim) {
 
 // A fish that's in tune, and that nobody jams, is left in peace.
 pub proof fn stays_put(voice: Voice, heard: [Signal], whim: Whim) {
-  require voice.pitch == pitch_of(voice.note) + voice.accent
+  require voice.is_in_tune()
   require every signal in heard { not voice.is_jammed_by(signal) }
   claim voice.after(heard, whim).pitch == voice.pitch
 }
