@@ -69,23 +69,32 @@ function separate({ samples, rate }, frequencies) {
   return { levels, leftOver: Math.sqrt(dot(rest, rest) / rest.length) };
 }
 
-function expectTones(recording, frequencies) {
+// Each fish has a sixth of the full scale, less what the volume and the stereo mix take off.
+const isAtFullLevel = level => level > 0.05 && level < 0.06;
+
+function expectTones(recording, frequencies, isRightLevel = isAtFullLevel) {
   const { levels, leftOver } = separate(recording, frequencies);
   assert.equal(recording.oscillators, frequencies.length);
-  assert.ok(levels.every(level => level > 0.04), `a tone is missing: ${levels}`);
+  assert.ok(levels.every(isRightLevel), `a tone is at the wrong level: ${levels}`);
   assert.ok(leftOver < 0.0001, `something else is sounding, at ${leftOver}`);
 }
 
 await withPage(prepare, async run => {
   // A second in, Ada and Cleo have leaned to either side of C, and throb at 6 Hz.
+  const founders = [261, 329.99, 267, 395.96];
   await run(`press("Listen to the tank").then(() => advance(60))`);
-  expectTones(await run("record()"), [261, 329.99, 267, 395.96]);
+  expectTones(await run("record()"), founders);
 
   await run(`press("Sound")`);
-  expectTones(await run("record()"), []);
+  expectTones(await run("record()"), founders, level => level < 0.00001);
 
   await run(`press("Sound")`);
-  expectTones(await run("record()"), [261, 329.99, 267, 395.96]);
+  expectTones(await run("record()"), founders);
+
+  // Close to Dov, the other three are only just there.
+  await run(`press("Dov").then(() => press("Listen close"))`);
+  const isCloseToDov = (level, fish) => fish === 3 ? isAtFullLevel(level) : level > 0.001 && level < 0.002;
+  expectTones(await run("record()"), founders, isCloseToDov);
 
   // Without Bo, there's one tone fewer.
   await run(`press("Bo").then(() => press("Give away…")).then(() => press("Give away"))`);

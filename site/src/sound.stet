@@ -1,4 +1,4 @@
-// Keeps the speaker playing the tank, for as long as the sound is on.
+// Keeps the speaker playing the tank.
 import icons { Icon }
 import widgets/toasts
 import ./ear
@@ -17,20 +17,31 @@ pub fn toggle() {
   }
 
   @is_on = not @is_on
+  if @is_on { wake() }
+}
+
+// A phone may have suspended the sound, as for a call, and lets it go on only after a press.
+action wake() {
+  skip if running
+
+  open = copy @speaker else return
+  await open.resume() catch _ { @is_on = false }
 }
 
 task follow_tank {
-  restart on ear.tones, @is_on
+  restart on ear.tones, @has_been_on
 
-  if edit @speaker is some(open) {
-    open.play(if @is_on { ear.tones } else { [] })
-  }
+  if edit @speaker is some(open) { open.play(ear.tones) }
 }
 
+// Turning the sound off only silences the tones. If it stopped them, a quick off and on would give
+// a fish a new tone while its old one was still fading.
 task follow_volume {
   restart on @volume, @is_on
 
-  if @speaker is some(open) { open.set_volume(F64(@volume) / 100.0) }
+  if @speaker is some(open) {
+    open.set_volume(if @is_on { F64(@volume) / 100.0 } else { 0.0 })
+  }
 }
 
 pub view SoundControls() {

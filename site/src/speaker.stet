@@ -22,6 +22,8 @@ pub fn Speaker.open() -> Speaker? {
   Speaker { context, master }
 }
 
+pub fn Speaker.resume(self) { await @context.resume() }
+
 // The volume runs from 0 to 1.
 pub fn Speaker.set_volume(self, volume: F64) {
   @master.gain.set_target_at_time(volume * volume, @context.current_time, level_easing)
