@@ -74,3 +74,10 @@ test "a full tank fits a phone, with a fish chosen" {
     and tab.count(css(".fish")) >= 16
   expect not tab.overflows_horizontally(css("html"))
 }
+
+test "nothing that's clicked or typed at random breaks the page" {
+  set_time_limit(120s)
+  tab = open_tab("/")
+  tab.set_frame_rate(4)
+  tab.run_random_steps(40)
+}

@@ -1,4 +1,6 @@
-import test_tabs { BrowserTab, css, open_tab }
+import json
+import test_tabs { BrowserTab, css, open_blank_tab, open_tab }
+import ./tank { Tank }
 
 with test_tabs
 
@@ -46,6 +48,14 @@ test "a feeder follows the pointer, and the roster follows the feeder" {
   expect tab.is_visible("Fish here can jam those at Worms.")
 }
 
+test "each shelter's trail leads to its nearest feeder" {
+  tab = open_tab("/")
+  drag(tab, (160.0, 160.0), (310.0, 120.0))
+  drag(tab, (850.0, 150.0), (900.0, 340.0))
+  expect tab.attribute(css(".aquarium > .trail:nth-of-type(1)"), "d") == "M 310 292 L 310 198"
+  expect tab.attribute(css(".aquarium > .trail:nth-of-type(2)"), "d") == "M 768 340 L 822 340"
+}
+
 test "the arrow keys move a shelter" {
   tab = open_tab("/")
   tab.press_in("Reed shelter", "left")
@@ -79,4 +89,33 @@ test "a second finger neither steals a drag nor ends it" {
   tab.finger_up()
   expect place(tab, "Shrimp feeder") == "translate(850 150)"
   expect households(tab) == ["Moss · 2 of 4", "Reed · 2 of 4"]
+}
+
+test "a fish that's led to a full shelter is refused, and the keeper is told why" {
+  var crowded = Tank()
+  crowded.rehome(2, 1)
+  crowded.pair(0, 1)
+  while crowded.calendar.day() == 1 { crowded.tick() }
+  crowded.rehome(2, 0)
+  while crowded.calendar.seconds_left() > 10 { crowded.tick() }
+
+  tab = open_blank_tab()
+  tab.store(:local, "tank", json.encode(crowded))
+  tab.visit("/")
+  drag(tab, (690.0, 340.0), (310.0, 370.0))
+  expect tab.is_visible("That shelter is full.")
+  expect households(tab) == ["Moss · 4 of 4", "Reed · 1 of 4"]
+}
+
+test "a drag ends quietly if another tab starts over in the middle of it" {
+  bigger = json.encode(Tank()).replace(`"shelters":[`, `"shelters":[{"x":500,"y":120},`)
+  tab = open_blank_tab()
+  tab.store(:local, "tank", bigger)
+  tab.visit("/")
+  tab.point_at(water, 690.0, 400.0)
+  tab.pointer_down()
+  tab.store(:local, "tank", json.encode(Tank()))
+  tab.point_at(water, 600.0, 400.0)
+  tab.pointer_up()
+  expect tab.count(css(".shelter")) == 2 and place(tab, "Reed shelter") == "translate(690 340)"
 }

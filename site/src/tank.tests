@@ -32,7 +32,7 @@ test "moving any one of them out brings peace, whenever it's done" {
   tank.rehome(each(0, 1, 2), 1)
   tank.dine()
   expect tank.school.all(fish => fish.appetite == :fed)
-  expect tank.school.all(fish => fish.voice.is_on_note())
+  expect tank.school.all(fish => fish.voice.is_in_tune())
 }
 
 test "feeders that hang close together jam each other, unless a shelter screens them" {
@@ -165,4 +165,50 @@ test "a shelter can be hung only once it has been earned, and only once" {
   expect tank.hang_shelter() fails Refusal.none_to_hang
   expect tank.hang_feeder() fails Refusal.none_to_hang
   expect tank.layout.shelters.size == 3
+}
+
+type Few = Int where 0 <= it < 6
+
+type Care =
+  | wait(Few)
+  | dine
+  | rehome(Few, Few)
+  | pair(Few, Few)
+  | give_away(Few)
+  | move(Few, u8, u8)
+  | hang
+
+fn Tank.receive(edit self, care: Care) {
+  pieces = @layout.pieces()
+  match care {
+    :wait(seconds) => @run(seconds)
+    :dine => @dine()
+    :rehome(id, shelter) => @rehome(id, shelter)
+    :pair(first, second) => @pair(first, second)
+    :give_away(id) => @give_away(id)
+    :move(piece, x, y) => @move(pieces[piece % pieces.size], Point { x: F64(x), y: F64(y) } * 4.0)
+    :hang => @hang_shelter()
+  }
+}
+
+test "whatever the keeper does, fish stay in the water, and mates stay roommates" (
+  cares: List<Care>,
+) {
+  set_time_limit(120s)
+  var tank = courting_tank()
+  tank.goal = :encore
+  for care in cares {
+    before = copy tank
+    tank.receive(care) catch _ { expect tank == before }
+    for fish in tank.school {
+      expect 0.0 < fish.body.place.x < layout.width and 0.0 < fish.body.place.y < layout.height
+      expect tank.pairs.count(pair => pair.has(fish.id)) <= 1
+    }
+
+    for pair in tank.pairs {
+      expect tank.fish(pair.first)?.home is some(home) and tank.fish(pair.second)?.home == home
+    }
+  }
+
+  expect json.try_decode<Tank>(json.encode(tank)) == tank
 }
