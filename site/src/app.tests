@@ -81,3 +81,24 @@ test "nothing that's clicked or typed at random breaks the page" {
   tab.set_frame_rate(4)
   tab.run_random_steps(40)
 }
+
+test "each fish is drawn in its own place, in the color of its pitch" {
+  tab = open_tab("/")
+  (cleo, dov) = (css(".fish:has(#glow-2)"), css(".fish:has(#glow-3)"))
+  expect tab.attribute(cleo, "transform") == "translate(310.0 398.0)"
+  expect tab.attribute(dov, "transform") == "translate(690.0 340.0)"
+
+  // C is a third of the way from the hue 15 to the hue 315, and G is two thirds.
+  expect tab.attribute(cleo, "style") == "--hue: 115;"
+    and tab.attribute(dov, "style") == "--hue: 215;"
+}
+
+test "a shelter and a feeder that have been earned can each be hung once" {
+  set_time_limit(120s)
+  tab = open_played(:crowd)
+  tab.click("Hang a feeder")
+  expect (tab.count(css(".shelter")), tab.count(css(".feeder"))) == (3, 3)
+  tab.click("Hang a shelter")
+  expect (tab.count(css(".shelter")), tab.count(css(".feeder"))) == (4, 3)
+  expect not tab.is_visible("Hang a feeder") and not tab.is_visible("Hang a shelter")
+}

@@ -91,3 +91,13 @@ test "a fish is given away only after a yes, and the last two stay" {
   tab.click("Dov")
   expect tab.is_disabled("Give away…")
 }
+
+test "a neighbor behind a wall is heard only faintly" {
+  tab = open_tab("/")
+  tab.set_frame_rate(5)
+  for _ in 0..7 { tab.press_in("Reed shelter", "left") }
+  wait(3s)
+  tab.click("Ada")
+  expect tab.is_visible("Hears Bo and Cleo strongly, and Dov faintly.")
+  expect tab.count(css(".thread")) == 3 and tab.count(css(".thread.strong")) == 2
+}

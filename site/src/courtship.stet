@@ -39,3 +39,8 @@ test "a pair take turns, and nobody else joins in" {
 
   expect score.join(",") == "0>2,,0>2,,0>2,,,,,,2>0,,2>0,"
 }
+
+test "nobody chirps over dinner" {
+  calendar = Calendar { ticks: 24 * ticks_a_second + each(0..duet_ticks) }
+  expect serenaded_by(each(0, 2), [Pair { first: 0, second: 2 }], calendar) is none
+}

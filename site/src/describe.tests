@@ -1,3 +1,5 @@
+import ./keeper { played }
+
 fn from(sender: Int, is_strong: Bool) -> Signal { Signal { sender, pitch: 500_00, is_strong } }
 
 test "strong and faint signals are told apart, and a crowd is counted" {
@@ -16,4 +18,12 @@ test "a fish between notes is sliding only while it hears someone" {
 test "a night's report names the hungry and the hatched" {
   report = Night { number: 7, fed_count: 3, hungry: [0, 2], hatched: [5, 6] }
   expect night(report) == "Night 7: Ada and Cleo went hungry. Finn and Gus hatched."
+}
+
+test "each goal's praise says what was earned" {
+  set_time_limit(120s)
+  expect success(played(2, until: :choir)) == "Goal met. You have a new shelter to hang."
+  expect success(played(2, until: :crowd))
+    == "Goal met. You have a new shelter and a new feeder to hang."
+  expect success(played(2, until: :encore)).starts_with("The whole chord!")
 }
