@@ -2,6 +2,7 @@
 import icons { Icon }
 import widgets/dialog
 import widgets/toasts
+import widgets/tooltips
 import ./aquarium { Aquarium }
 import ./card { Card }
 import ./game
@@ -25,7 +26,7 @@ view Page() {
       <button
         class="ghost icon"
         aria-label="New tank"
-        title="New tank"
+        data-tip="New tank"
         on.click={game.ask_to_start_over()}
       >
         <Icon name={icons.rotate_ccw}/>
@@ -41,6 +42,7 @@ view Page() {
     </main>
     <dialog.ConfirmDialog/>
     <toasts.ToastList/>
+    <tooltips.Tooltips/>
   </div>
 }
 

@@ -102,3 +102,10 @@ test "a shelter and a feeder that have been earned can each be hung once" {
   expect (tab.count(css(".shelter")), tab.count(css(".feeder"))) == (4, 3)
   expect not tab.is_visible("Hang a feeder") and not tab.is_visible("Hang a shelter")
 }
+
+test "an icon button says what it does" {
+  tab = open_tab("/")
+  tab.hover("New tank")
+  wait(1s)
+  expect tab.texts(role(:tooltip)) == ["New tank"]
+}

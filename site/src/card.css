@@ -37,7 +37,7 @@ h2 span { margin-inline-start: 10px; font: 0.9rem var(--font-sans); font-variant
 h2 small { margin-inline-start: 6px; font: 0.75rem var(--font-sans); color: var(--muted-foreground); white-space: nowrap }
 .jammed { color: var(--trouble) }
 
-.care { flex: 0 1 23rem; display: grid; align-content: start; gap: 7px }
+.care { flex: 5 1 23rem; display: grid; align-content: start; gap: 7px }
 .choices { display: flex; flex-wrap: wrap; align-items: center; gap: 5px }
 .choices > span:first-child { width: 3.4rem; color: var(--muted-foreground) }
 [aria-pressed="true"] { background: var(--primary); color: var(--primary-foreground) }

@@ -7,7 +7,7 @@ pub view Help() {
   <button
     class="ghost icon"
     aria-label="How it works"
-    title="How it works"
+    data-tip="How it works"
     on.click={@is_open = true}
   >
     <Icon name={icons.circle_question_mark}/>

@@ -81,10 +81,10 @@ view Row(fish: Fish) {
     <span class="name">
       {fish.name()}
       if game.tank.pairs.any(pair => pair.has(fish.id)) {
-        <span class="courting" title="Courting"><Icon name={icons.heart}/></span>
+        <span class="courting" data-tip="Courting"><Icon name={icons.heart}/></span>
       }
       if fish.appetite == :hungry {
-        <span class="hungry" title="Went hungry"><Icon name={icons.frown}/></span>
+        <span class="hungry" data-tip="Went hungry"><Icon name={icons.frown}/></span>
       }
     </span>
     <span class="track">

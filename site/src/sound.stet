@@ -45,7 +45,13 @@ task follow_volume {
 }
 
 pub view SoundControls() {
-  <button class="icon" aria-label="Sound" aria-pressed={@is_on} on.click={toggle()}>
+  <button
+    class="icon"
+    aria-label="Sound"
+    data-tip={if @is_on { "Turn the sound off" } else { "Turn the sound on" }}
+    aria-pressed={@is_on}
+    on.click={toggle()}
+  >
     <Icon name={if @is_on { icons.volume_2 } else { icons.volume_x }}/>
   </button>
   <input type="range" aria-label="Volume" min="10" max="100" value={edit @volume}/>
