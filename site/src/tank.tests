@@ -167,6 +167,14 @@ test "a shelter can be hung only once it has been earned, and only once" {
   expect tank.layout.shelters.size == 3
 }
 
+// The first release saved this after 43 nights of play. test/sound_full.mjs listens to it.
+const full_tank: Str = embed "samples/full_tank.json"
+
+test "a full tank that the first release saved still loads" {
+  tank = json.decode<Tank>(full_tank)
+  expect (tank.school.size, tank.pairs.size, tank.layout.pieces().size) == (20, 6, 8)
+}
+
 type Few = Int where 0 <= it < 6
 
 type Care =
