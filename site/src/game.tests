@@ -55,6 +55,7 @@ test "a save that breaks a rule isn't loaded" {
     (good.replace(`"pitch":26394`, `"pitch":50000`), 4),
     (good.replace(`"home":0`, `"home":2`), 4),
     (good.replace(`"id":1`, `"id":0`), 4),
+    (good.replace(`"patience":150`, `"patience":-9223372036854775808`), 4),
     (good.first_bytes(40), 4),
   )
   tab = open_blank_tab()

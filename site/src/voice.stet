@@ -40,6 +40,7 @@ pub type Voice {
 }
   claim @range.holds(@pitch)
   claim @range.has_note(@note)
+  claim 0 < @patience < 3 * least_patience
 
 pub Voice is Json
 
@@ -76,6 +77,8 @@ pub fn Voice.jammer(self, heard: [Signal]) -> Signal? {
 
 // The voice one tick later. It chirps if it hears the fish that `calls_to` names.
 pub fn Voice.after(self, heard: [Signal], whim: Whim, calls_to: Int? = none) -> Voice {
+  claim never panics
+  claim terminates
   claim result.range == @range
   claim if heard.is_empty() { result.pitch == @pitch and not result.is_chirping }
   claim result.is_chirping == (any signal in heard { calls_to == signal.sender })
