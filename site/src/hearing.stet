@@ -5,6 +5,9 @@ import ./voice { Signal }
 
 // Whether one fish's signal gets to another's position at all.
 pub fn reaches(sender: Fish, listener: Fish, layout: Layout) -> Bool {
+  claim result
+    == (sender.id != listener.id and layout.carries(sender.body.place, listener.body.place))
+
   sender.id != listener.id and layout.reach(sender.body.place, listener.body.place) != :silent
 }
 
@@ -24,6 +27,21 @@ pub fn signals_at(listener: Fish, school: [Fish], layout: Layout) -> List<Signal
   }
 
   heard
+}
+
+// A fish is jammed by any other that's near, in open water, and less than 12 Hz away.
+pub spec fn is_jammed(listener: Fish, school: [Fish], layout: Layout) -> Bool {
+  any sender in school {
+    sender.id != listener.id
+      and layout.carries_strongly(sender.body.place, listener.body.place)
+      and (sender.voice.pitch - listener.voice.pitch).abs() < 12_00
+  }
+}
+
+// The signals that a voice is told of jam it just then.
+pub proof fn feels_each_jam(listener: Fish, school: [Fish], layout: Layout) {
+  claim (listener.voice.jammer(signals_at(listener, school, layout)) is not none)
+    == is_jammed(listener, school, layout)
 }
 
 // Two fish that blur each other's senses.

@@ -47,10 +47,19 @@ pub fn Layout.new() -> Layout {
   }
 }
 
+// The rules for how far a signal goes, which are kept apart from the code and its constants.
+pub spec fn Layout.carries(self, from: Point, to: Point) -> Bool {
+  from.distance_to(to) <= (if @has_wall(from, to) { 300.0 } else { 520.0 })
+}
+
+pub spec fn Layout.carries_strongly(self, from: Point, to: Point) -> Bool {
+  from.distance_to(to) <= 280.0 and not @has_wall(from, to)
+}
+
 // How well a signal that starts at one point arrives at another.
 pub fn Layout.reach(self, from: Point, to: Point) -> Reach {
-  claim if from.distance_to(to) > faint_reach { result == :silent }
-  claim (result == :strong) == (from.distance_to(to) <= strong_reach and not @has_wall(from, to))
+  claim (result != :silent) == @carries(from, to)
+  claim (result == :strong) == @carries_strongly(from, to)
 
   distance = from.distance_to(to)
   if @has_wall(from, to) {

@@ -17,10 +17,37 @@ test "a shelter screens those on either side of it" {
   expect screened.reach(at(370.0, 221.0), at(640.0, 221.0)) == :strong
 }
 
+test "through a wall a signal is lost after 300, along a slant too" {
+  expect screened.reach(at(410.0, 180.0), at(590.0, 420.0)) == :faint
+  expect screened.reach(at(410.0, 180.0), at(590.0, 421.0)) == :silent
+}
+
 test "fish in one shelter hear each other strongly, and those outside faintly" {
   expect screened.reach(at(480.0, 260.0), at(520.0, 340.0)) == :strong
   expect screened.reach(at(560.0, 300.0), at(590.0, 300.0)) == :faint
   expect screened.reach(at(590.0, 300.0), at(560.0, 300.0)) == :faint
+}
+
+// Walks along a path, and sees whether some of it is in a shelter and some of it isn't.
+fn walks_through_wall(layout: Layout, from: Point, to: Point) -> Bool {
+  layout.shelters.any(center => {
+    is_inside = List.filled_by(201, step => {
+      offset = from + (to - from) * (F64(step) / 200.0) - center
+      offset.x * offset.x + offset.y * offset.y < 78.0 * 78.0
+    })
+
+    is_inside.has(true) and is_inside.has(false)
+  })
+}
+
+test "there's a wall between two points just when a walk between them meets one" {
+  layout = Layout()
+  places = List.filled_by(60, i => at(F64(205 + i % 12 * 55), F64(250 + i / 12 * 55)))
+  for from in places {
+    for to in places {
+      expect layout.has_wall(from, to) == walks_through_wall(layout, from, to)
+    }
+  }
 }
 
 test "a shelter's fish eat at the nearest feeder" {

@@ -57,6 +57,9 @@ pub fn Voice.new(range: Range, accent: Accent, starts_higher: Bool = false) -> V
 pub fn Voice.sounding(self) -> Int {
   claim @range.holds(result)
   claim if not @is_chirping { result == @pitch }
+  claim if @is_chirping {
+    any note: Note { (note - @note).abs() == 1 and result == pitch_of(note) }
+  }
 
   if not @is_chirping { return @pitch }
   pitch_of(if @note < @range.highest { @note + 1 } else { @note - 1 })
@@ -70,8 +73,22 @@ pub fn Voice.is_jammed_by(self, signal: Signal) -> Bool {
   signal.is_strong and (signal.pitch - @pitch).abs() < jam_width
 }
 
+// The rule for jamming, which is kept apart from the code and its constants.
+spec fn would_jam(signal: Signal, pitch: Int) -> Bool {
+  signal.is_strong and pitch - 12_00 < signal.pitch < pitch + 12_00
+}
+
 // The signal that jams this voice worst, if any does.
 pub fn Voice.jammer(self, heard: [Signal]) -> Signal? {
+  claim (result is not none) == (any signal in heard { would_jam(signal, @pitch) })
+  claim if result is some(worst) {
+    heard.has(worst) and would_jam(worst, @pitch) and every signal in heard {
+      if would_jam(signal, @pitch) {
+        (worst.pitch - @pitch).abs() <= (signal.pitch - @pitch).abs()
+      }
+    }
+  }
+
   heard.filter(signal => @is_jammed_by(signal)).min_by(signal => (signal.pitch - @pitch).abs())
 }
 
@@ -85,6 +102,11 @@ pub fn Voice.after(self, heard: [Signal], whim: Whim, calls_to: Int? = none) -> 
 
   // A pitch slides, and never jumps.
   claim (result.pitch - @pitch).abs() <= slide_step
+
+  // A fish leaves its note only if a strong signal is on it too.
+  claim result.note == @note or any signal in heard {
+    signal.is_strong and (signal.pitch - pitch_of(@note)).abs() <= 3_00
+  }
 
   var next = Voice { ..self, is_chirping: heard.any(signal => calls_to == signal.sender) }
   if heard.is_empty() { return next }
@@ -144,12 +166,23 @@ fn Voice.glide(edit self, aim: Int) {
   @pitch = aim.clamp(@pitch - step, @pitch + step)
 }
 
-// A fish that keeps its note never leans toward the fish that jams it worst.
+// A fish that keeps its note never leans toward the fish that jams it worst. It does lean away,
+// until it's 3 Hz off that note.
 pub proof fn leans_away(voice: Voice, heard: [Signal], whim: Whim) {
   spec next = voice.after(heard, whim)
   claim if voice.is_on_note() and next.note == voice.note and voice.jammer(heard) is some(other) {
     (next.pitch - other.pitch).abs() >= (voice.pitch - other.pitch).abs()
+      and (next.pitch != voice.pitch or (voice.pitch - pitch_of(voice.note)).abs() == 3_00)
   }
+}
+
+// A fish that's out of tune and unjammed heads for its note, as long as it hears anyone.
+pub proof fn tunes_up(voice: Voice, heard: [Signal], whim: Whim) {
+  require not heard.is_empty() and not voice.is_in_tune() and voice.jammer(heard) is none
+
+  spec next = voice.after(heard, whim)
+  spec aim = pitch_of(next.note) + voice.accent
+  claim next.note != voice.note or (next.pitch - aim).abs() < (voice.pitch - aim).abs()
 }
 
 // A fish that's in tune, and that nobody jams, is left in peace.
