@@ -56,6 +56,9 @@ test "a save that breaks a rule isn't loaded" {
     (good.replace(`"home":0`, `"home":2`), 4),
     (good.replace(`"id":1`, `"id":0`), 4),
     (good.replace(`"patience":150`, `"patience":-9223372036854775808`), 4),
+    (good.replace(`"shelters":[{"x":310`, `"shelters":[{"x":-9000`), 4),
+    (good.replace(`{"x":850,"y":150}`, `{"x":850,"y":570}`), 4),
+    (good.replace(`{"x":850,"y":150}`, `{"x":700,"y":200}`), 4),
     (good.first_bytes(40), 4),
   )
   tab = open_blank_tab()

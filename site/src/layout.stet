@@ -35,8 +35,32 @@ pub fn Piece.title(self) -> Text {
 pub type Layout { pub readonly shelters: List<Point>, pub readonly feeders: List<Point> }
   claim 1 <= @shelters.size <= shelter_names.size
   claim 1 <= @feeders.size <= feeder_names.size
+  // Every piece is wholly inside the glass, and none overlaps another.
+  claim every place in @shelters { is_inside_glass(place) }
+  claim every place in @feeders { is_inside_glass(place) }
+  // allow(slow-guard): The first two claims allow only eight pieces.
+  claim are_all_apart(@shelters) and are_all_apart(@feeders)
+  // allow(slow-guard): The same goes here.
+  claim every shelter in @shelters {
+    every feeder in @feeders { are_apart(shelter, feeder) }
+  }
 
 pub Layout is Json
+
+spec fn is_inside_glass(place: Point) -> Bool {
+  radius <= place.x <= width - radius and ceiling + radius <= place.y <= floor - radius
+}
+
+// The two distances are equal, but the prover can't tell that of floats.
+spec fn are_apart(one: Point, other: Point) -> Bool {
+  one.distance_to(other) >= 2.0 * radius or other.distance_to(one) >= 2.0 * radius
+}
+
+spec fn are_all_apart(places: [Point]) -> Bool {
+  every i, one in places {
+    every j, other in places { i == j or are_apart(one, other) }
+  }
+}
 
 pub fn Layout.new() -> Layout {
   claim result.shelters.size == 2
@@ -118,7 +142,7 @@ pub fn Layout.move(edit self, piece: Piece, wanted: Point) {
   if not @pieces().has(piece) { return }
 
   place = inside_glass(wanted)
-  if @room_for(piece, place) < 0.0 { return }
+  if not @has_room(piece, place) { return }
   match piece {
     :shelter(index) => @shelters[index] = place
     :feeder(index) => @feeders[index] = place
@@ -147,6 +171,19 @@ fn inside_glass(wanted: Point) -> Point {
   Point { x: wanted.x.clamp(edge, width - edge), y: wanted.y.clamp(ceiling + edge, floor - edge) }
 }
 
+// A place that isn't a number has no room, since it's no distance from anything.
+fn Layout.has_room(self, piece: Piece, place: Point) -> Bool {
+  claim if result {
+    every i, other in @shelters { piece == :shelter(i) or are_apart(other, place) }
+  }
+
+  claim if result {
+    every i, other in @feeders { piece == :feeder(i) or are_apart(other, place) }
+  }
+
+  @pieces().all(other => other == piece or @place_of(other).distance_to(place) >= 2.0 * radius)
+}
+
 // The gap that a piece would leave at this place to the nearest other. It's negative if they
 // overlap.
 fn Layout.room_for(self, piece: Piece, place: Point) -> F64 {
@@ -156,11 +193,19 @@ fn Layout.room_for(self, piece: Piece, place: Point) -> F64 {
 }
 
 fn Layout.emptiest_place(self, piece: Piece) -> Point? {
+  claim if result is some(place) { is_inside_glass(place) and @has_room(piece, place) }
+
   var places = List<Point>()
   for x in 100..=900 by 20 {
-    for y in 120..=440 by 20 { places.push(Point { x: F64(x), y: F64(y) }) }
+    invariant every place in places { is_inside_glass(place) }
+
+    for y in 120..=440 by 20 {
+      invariant every place in places { is_inside_glass(place) }
+
+      places.push(Point { x: F64(x), y: F64(y) })
+    }
   }
 
   best = try places.max_by(place => @room_for(piece, place))
-  if @room_for(piece, best) < 0.0 { none } else { best }
+  if @has_room(piece, best) { best } else { none }
 }

@@ -3,7 +3,7 @@ fn at(x: F64, y: F64) -> Point { Point { x, y } }
 // One shelter in the middle of the tank, with a feeder on each side.
 const screened = Layout {
   shelters: [Point { x: 500.0, y: 300.0 }],
-  feeders: [Point { x: 370.0, y: 300.0 }, Point { x: 640.0, y: 300.0 }],
+  feeders: [Point { x: 340.0, y: 300.0 }, Point { x: 660.0, y: 300.0 }],
 }
 
 test "in open water a signal is strong, then faint, and then lost" {
@@ -65,6 +65,16 @@ test "a piece stops at the glass, and won't go on top of another" {
   expect layout.shelters[0] == at(82.0, 458.0)
 }
 
+test "pieces may touch, and such a layout reads back" {
+  var layout = Layout()
+  layout.move(:shelter(0), at(535.0, 340.0))
+  expect layout == Layout()
+  layout.move(:shelter(0), at(534.0, 340.0))
+  layout.move(:feeder(1), at(9000.0, -9000.0))
+  expect (layout.shelters[0], layout.feeders[1]) == (at(534.0, 340.0), at(918.0, 112.0))
+  expect json.try_decode<Layout>(json.encode(layout)) == layout
+}
+
 test "there's room for five shelters and three feeders, and no more" {
   var layout = Layout()
   expect List.filled_by(4, _ => layout.add_shelter()) == [true, true, true, false]
@@ -95,5 +105,12 @@ test "pieces never overlap" (steps: List<Step>) {
 test "moving a piece that has gone changes nothing" {
   var layout = Layout()
   layout.move(:shelter(4), at(500.0, 120.0))
+  expect layout == Layout()
+}
+
+// A tank that's drawn with no width gives its pointer such a place.
+test "moving a piece to a place that isn't a number changes nothing" {
+  var layout = Layout()
+  layout.move(:shelter(0), at(0.0, 0.0) * (width / 0.0))
   expect layout == Layout()
 }
