@@ -67,6 +67,30 @@ test "a save that breaks a rule isn't loaded" {
   expect tab.count(css(".fish")) == fish_count
 }
 
+test "a save is loaded only if its mates are grown roommates, each in one pair" {
+  var family = Tank()
+  family.rehome(2, 1)
+  family.pair(0, 1)
+  while family.school.size == 4 { family.tick() }
+  family.rehome(2, 0)
+
+  // Dov, who is 3, lives alone, and 4 is a fry.
+  (pairs, fish_count) = each(
+    (`{"first":0,"second":1}`, 5),
+    (`{"first":0,"second":0}`, 4),
+    (`{"first":0,"second":3}`, 4),
+    (`{"first":1,"second":77}`, 4),
+    (`{"first":4,"second":0}`, 4),
+    (`{"first":0,"second":4}`, 4),
+    (`{"first":0,"second":1},{"first":1,"second":2}`, 4),
+    (`{"first":0,"second":1},{"first":0,"second":1}`, 4),
+  )
+  tab = open_blank_tab()
+  tab.store(:local, "tank", json.encode(family).replace(`"pairs":[]`, "\"pairs\":[{pairs}]"))
+  tab.visit("/")
+  expect tab.count(css(".fish")) == fish_count
+}
+
 test "the tank waits while its tab is hidden" {
   tab = open_tab("/")
   wait(500ms)

@@ -42,6 +42,15 @@ pub type Tank {
   claim every shelter in 0..@layout.shelters.size {
     @school.count(fish => fish.home == shelter) <= berths
   }
+  // Mates are two grown roommates, and no fish is in two pairs.
+  // allow(slow-guard): Twenty fish make at most ten pairs.
+  claim every pair in @pairs { are_grown_roommates(pair, @school) }
+  // allow(slow-guard): The same goes here.
+  claim every i, pair in @pairs {
+    every j, other in @pairs {
+      i == j or not (other.has(pair.first) or other.has(pair.second))
+    }
+  }
   // Nothing that the keeper does can touch a voice. Only the passing of time can.
   claim every method except [tick] {
     every fish in @school {
@@ -52,6 +61,14 @@ pub type Tank {
   }
 
 pub Tank is Json
+
+spec fn are_grown_roommates(pair: Pair, school: [Fish]) -> Bool {
+  pair.first != pair.second and any one in school {
+    one.id == pair.first and not one.is_fry and any other in school {
+      other.id == pair.second and not other.is_fry and other.home == one.home
+    }
+  }
+}
 
 // The tank starts with a problem to hear: three fish share a shelter, and have two notes among
 // them.
@@ -210,8 +227,8 @@ pub fn Tank.rehome(edit self, id: Int, shelter: Int) {
   at = @school.find_where(fish => fish.id == id) else fail Refusal.no_such_fish
   if @school[at].home == shelter { return }
   if not @has_berth(shelter) { fail Refusal.shelter_is_full }
-  @school[at].home = shelter
   @part(id)
+  @school[at].home = shelter
 }
 
 // Sets two roommates courting, in place of any mates that they had.
@@ -227,11 +244,16 @@ pub fn Tank.pair(edit self, first_id: Int, second_id: Int) {
   @pairs.push(pair)
 }
 
-pub fn Tank.part(edit self, id: Int) { @pairs.retain(pair => not pair.has(id)) }
+pub fn Tank.part(edit self, id: Int) {
+  claim identical(self, Tank { ..old self, pairs: @pairs })
+  claim @pairs == (old @pairs).filter(pair => pair.first != id and pair.second != id)
+
+  @pairs.retain(pair => not pair.has(id))
+}
 
 pub fn Tank.give_away(edit self, id: Int) {
   at = @school.find_where(fish => fish.id == id) else fail Refusal.no_such_fish
   if @school.size == 2 { fail Refusal.last_two }
-  _ = @school.remove(at)
   @part(id)
+  _ = @school.remove(at)
 }
