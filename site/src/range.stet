@@ -21,6 +21,11 @@ pub type Drift = Int where -1 <= it <= 1
 // The luck of one hatching.
 pub data Chance { takes_after_first: Bool, drift: Drift }
 
+// The rule of inheritance, which is kept apart from the code.
+pub spec fn Range.takes_after(self, one: Range, other: Range) -> Bool {
+  (@lowest - one.lowest).abs() <= 1 and @highest - @lowest == other.highest - other.lowest
+}
+
 // A fry's range starts where one parent's does, give or take a note, and is as wide as the other's.
 pub fn inherit(first: Range, second: Range, chance: Chance) -> Range {
   claim result.span() == (if chance.takes_after_first { second } else { first }).span()

@@ -59,6 +59,18 @@ pub type Tank {
       }
     }
   }
+  // The keeper can't add a fish, or change anything about one but its home.
+  claim every pub method except [tick] {
+    every fish in @school {
+      any was in old @school { identical(fish, Fish { ..was, home: fish.home }) }
+    }
+  }
+  // No id is used twice, so a fry can't be taken for a fish that has gone.
+  claim every method {
+    @next_id >= old @next_id and every fish in @school {
+      fish.id >= old @next_id or any was in old @school { was.id == fish.id }
+    }
+  }
 
 pub Tank is Json
 
@@ -68,6 +80,29 @@ spec fn are_grown_roommates(pair: Pair, school: [Fish]) -> Bool {
       other.id == pair.second and not other.is_fry and other.home == one.home
     }
   }
+}
+
+// Whether this is the fry of a pair that have both eaten, with a range that it got from them.
+spec fn is_hatched_by(fry: Fish, pairs: [Pair], school: [Fish]) -> Bool {
+  fry.is_fry and fry.parents is some(pair) and pairs.has(pair) and any one in school {
+    one.id == pair.first and one.appetite == :fed and any other in school {
+      other.id == pair.second
+        and other.appetite == :fed
+        and (fry.voice.range.takes_after(one.voice.range, other.voice.range)
+          or fry.voice.range.takes_after(other.voice.range, one.voice.range))
+    }
+  }
+}
+
+// The fish that have just hatched are those from `first_fry` on.
+spec fn Tank.has_had_its_chance(self, pair: Pair, first_fry: Size) -> Bool {
+  (any at in first_fry..@school.size { @school[at].parents == pair })
+    or (any fish in @school { pair.has(fish.id) and fish.appetite != :fed })
+    or @is_full()
+}
+
+spec fn Tank.is_full(self) -> Bool {
+  every shelter in 0..@layout.shelters.size { @school.count(fish => fish.home == shelter) == 4 }
 }
 
 // The tank starts with a problem to hear: three fish share a shelter, and have two notes among
@@ -125,6 +160,16 @@ pub fn Tank.tick(edit self) {
     }
   }
 
+  // A fish joins the tank only at dawn, and only as the fry of a pair that was courting.
+  claim every at in (old @school).size..@school.size {
+    @calendar.is_dawn() and is_hatched_by(@school[at], old @pairs, @school)
+  }
+
+  // A pair that have both eaten do have a fry, unless every berth is taken.
+  claim every pair in old @pairs {
+    if @calendar.is_dawn() { @has_had_its_chance(pair, (old @school).size) }
+  }
+
   @school = @school.map(fish => @a_tick_later(fish))
   prove @school.map(fish => fish.home) == (old @school).map(fish => fish.home)
   @calendar.ticks += 1
@@ -151,6 +196,11 @@ fn Tank.a_tick_later(self, fish: Fish) -> Fish {
 fn Tank.end_night(edit self) {
   claim @school.size >= old @school.size and @calendar == old @calendar
   claim every at, fish in old @school { identical(@school[at], fish.at_dawn()) }
+  claim every at in (old @school).size..@school.size {
+    is_hatched_by(@school[at], old @pairs, @school)
+  }
+
+  claim every pair in old @pairs { @has_had_its_chance(pair, (old @school).size) }
 
   @school = @school.map(fish => fish.at_dawn())
   @goal = first_unmet(@goal, @school)
@@ -176,6 +226,7 @@ fn Tank.end_night(edit self) {
 // A pair has a fry if both have eaten, and there's a berth for it.
 fn Tank.fry_of(self, pair: Pair) -> Fish? {
   claim if result is some(fry) { fry.id == @next_id and @has_berth(fry.home) }
+  claim if result is some(fry) { fry.parents == pair and is_hatched_by(fry, [pair], @school) }
   claim if result is some(fry)
       and @fish(pair.first) is some(one)
       and @fish(pair.second) is some(other) {
@@ -197,6 +248,7 @@ fn Tank.fry_of(self, pair: Pair) -> Fish? {
 // A fry lives with its parents if it can, and otherwise in the first shelter that has room.
 pub fn Tank.nursery_for(self, parent: Fish) -> Size? {
   claim if result is some(shelter) { @has_berth(shelter) }
+  claim if result is none { @is_full() }
 
   if @has_berth(parent.home) { return parent.home }
   for shelter in 0..@layout.shelters.size {
