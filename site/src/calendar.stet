@@ -28,6 +28,12 @@ pub fn Calendar.whim_for(self, id: Size) -> Whim {
   (now + 31 * own) * (now % 97 + own + 1) % 149
 }
 
+// Dawn comes every 44 seconds, and the last 20 of those are the night.
+pub proof fn keeps_time(calendar: Calendar) {
+  claim calendar.is_dawn() == (calendar.ticks % (44 * 60) == 0)
+  claim calendar.is_night() == (calendar.ticks % (44 * 60) >= 24 * 60)
+}
+
 pub fn Calendar.skip_to_dusk(edit self) {
   claim @is_night() and @day() == old @day()
   claim if old @is_night() { self == old self }

@@ -59,6 +59,8 @@ test "a save that breaks a rule isn't loaded" {
     (good.replace(`"shelters":[{"x":310`, `"shelters":[{"x":-9000`), 4),
     (good.replace(`{"x":850,"y":150}`, `{"x":850,"y":570}`), 4),
     (good.replace(`{"x":850,"y":150}`, `{"x":700,"y":200}`), 4),
+    (good.replace(`"clear_ticks":0`, `"clear_ticks":-1`), 4),
+    (good.replace(`"clear_ticks":0`, `"clear_ticks":9223372036854775807`), 4),
     (good.first_bytes(40), 4),
   )
   tab = open_blank_tab()

@@ -109,6 +109,13 @@ pub fn Layout.has_wall(self, from: Point, to: Point) -> Bool {
 
 // A shelter's fish eat at the feeder that's nearest to it.
 pub fn Layout.feeder_for(self, shelter: Int) -> Int {
+  require 0 <= shelter < @shelters.size
+
+  claim 0 <= result < @feeders.size
+  claim every feeder in @feeders {
+    not (@shelters[shelter].distance_to(feeder) < @shelters[shelter].distance_to(@feeders[result]))
+  }
+
   var nearest = 0
   for index, feeder in @feeders {
     home = @shelters[shelter]

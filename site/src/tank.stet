@@ -5,7 +5,7 @@ import ./calendar { Calendar }
 import ./courtship { Pair, serenaded_by }
 import ./fish { Fish }
 import ./goals { Goal, first_unmet }
-import ./hearing { reaches, signals_at }
+import ./hearing { is_jammed, reaches, signals_at }
 import ./layout { Layout, Piece }
 import ./point { Point }
 import ./range { Chance, Range, inherit }
@@ -34,6 +34,7 @@ pub type Tank {
   claim @school.size >= 2
   claim every fish in @school { fish.id < @next_id }
   claim every fish in @school { fish.home < @layout.shelters.size }
+  claim every fish in @school { 0 <= fish.clear_ticks <= @calendar.ticks }
   // allow(slow-guard): A tank has berths for only twenty fish.
   claim every later in 0..@school.size {
     every earlier in 0..later { @school[earlier].id < @school[later].id }
@@ -64,6 +65,10 @@ pub type Tank {
     every fish in @school {
       any was in old @school { identical(fish, Fish { ..was, home: fish.home }) }
     }
+  }
+  // Nor can the keeper lengthen a night, or cut it short.
+  claim every pub method except [tick] {
+    if (old @calendar).is_night() { @calendar == old @calendar }
   }
   // No id is used twice, so a fry can't be taken for a fish that has gone.
   claim every method {
@@ -105,6 +110,15 @@ spec fn Tank.is_full(self) -> Bool {
   every shelter in 0..@layout.shelters.size { @school.count(fish => fish.home == shelter) == 4 }
 }
 
+// Whether it's night, and this fish is at its own feeder, unjammed.
+pub spec fn Tank.lets_feed(self, fish: Fish) -> Bool {
+  require fish.home < @layout.shelters.size
+
+  @calendar.is_night()
+    and fish.body.place.distance_to(@layout.feeders[@layout.feeder_for(fish.home)]) <= 88.0
+    and not is_jammed(fish, @school, @layout)
+}
+
 // The tank starts with a problem to hear: three fish share a shelter, and have two notes among
 // them.
 pub fn Tank.new(seed: Int = 0) -> Tank {
@@ -133,6 +147,7 @@ pub fn Tank.has_berth(self, shelter: Int) -> Bool {
 
 pub fn Tank.tick(edit self) {
   claim @school.size >= old @school.size
+  claim @calendar.ticks == old @calendar.ticks + 1 and identical(@layout, old @layout)
 
   // Each voice answers the signals that reach its own position, and keeps its range.
   claim every at, fish in old @school {
@@ -143,6 +158,22 @@ pub fn Tank.tick(edit self) {
         (old @calendar).whim_for(fish.id),
         calls_to: serenaded_by(fish.id, old @pairs, old @calendar),
       )
+  }
+
+  // Each fish counts its clear ticks in a row. It eats at dawn just if they make three seconds.
+  claim every at, fish in old @school {
+    @school[at].clear_ticks == (if (old self).lets_feed(fish) { fish.clear_ticks + 1 } else { 0 })
+  }
+
+  claim every at, fish in old @school {
+    @school[at].appetite
+      == if not @calendar.is_dawn() {
+        fish.appetite
+      } else if @school[at].clear_ticks >= 3 * 60 {
+        :fed
+      } else {
+        :hungry
+      }
   }
 
   // A fish that's jammed as the night ends goes hungry.
@@ -178,7 +209,10 @@ pub fn Tank.tick(edit self) {
 
 // Every fish answers the tank as it was, so the order of the school doesn't matter.
 fn Tank.a_tick_later(self, fish: Fish) -> Fish {
+  proved require fish.home < @layout.shelters.size
+
   claim result.id == fish.id and result.home == fish.home
+  claim result.clear_ticks == (if @lets_feed(fish) { fish.clear_ticks + 1 } else { 0 })
 
   heard = signals_at(fish, @school, @layout)
   can_feed = @calendar.is_night()

@@ -1,3 +1,4 @@
+import ./fish { Appetite }
 import ./range { forecast }
 import ./voice { ticks_a_second }
 
@@ -62,6 +63,18 @@ test "fish go to their feeders at night, and home again by day" {
   expect tank.school.all(fish => tank.layout.piece_at(fish.body.place) == :shelter(fish.home))
 }
 
+test "a feeder that's snatched away for one tick costs a dinner only in the last three seconds" {
+  (ticks_left, appetite) = each((181, Appetite.fed), (180, :hungry), (1, :hungry))
+  var tank = Tank()
+  tank.serve_dinner()
+  while tank.calendar.ticks_left() > ticks_left { tank.tick() }
+  tank.move(:feeder(1), Point { x: 600.0, y: 150.0 })
+  tank.tick()
+  tank.move(:feeder(1), Layout().feeders[1])
+  while tank.calendar.is_night() { tank.tick() }
+  expect tank.school[3].appetite == appetite
+}
+
 test "a shelter takes four fish, and a refused move changes nothing" {
   var tank = Tank()
   tank.next_id = 5
@@ -107,6 +120,7 @@ test "different tanks hatch every range that was forecast, and no other" {
 
 test "a pair has no fry if either is hungry, and goes on courting" {
   var tank = courting_tank()
+  tank.serve_dinner()
   for edit fish in tank.school { fish.clear_ticks = 180 }
   tank.school[each(0, 1)].clear_ticks = 179
   tank.end_night()
@@ -121,6 +135,7 @@ test "the last berth goes to one pair's fry, and the other pair waits" {
     tank.school.push(Fish(tank.next_id - 1, tank.school[0].voice.range, home, Point {}))
   }
 
+  tank.serve_dinner()
   for edit fish in tank.school { fish.clear_ticks = 180 }
   tank.end_night()
   expect (tank.residents(0).size, tank.residents(1).size) == (4, 4)
