@@ -45,7 +45,7 @@ pub type Tank {
   }
   // Mates are two grown roommates, and no fish is in two pairs.
   // allow(slow-guard): Twenty fish make at most ten pairs.
-  claim every pair in @pairs { are_grown_roommates(pair, @school) }
+  claim every pair in @pairs { are_grown_roommates(pair.first, pair.second, @school) }
   // allow(slow-guard): The same goes here.
   claim every i, pair in @pairs {
     every j, other in @pairs {
@@ -79,10 +79,10 @@ pub type Tank {
 
 pub Tank is Json
 
-spec fn are_grown_roommates(pair: Pair, school: [Fish]) -> Bool {
-  pair.first != pair.second and any one in school {
-    one.id == pair.first and not one.is_fry and any other in school {
-      other.id == pair.second and not other.is_fry and other.home == one.home
+spec fn are_grown_roommates(first: Int, second: Int, school: [Fish]) -> Bool {
+  first != second and any one in school {
+    one.id == first and not one.is_fry and any other in school {
+      other.id == second and not other.is_fry and other.home == one.home
     }
   }
 }
@@ -310,6 +310,19 @@ pub fn Tank.hang_feeder(edit self) {
 
 // Gives a fish another shelter, which it then swims to. That ends its courtship.
 pub fn Tank.rehome(edit self, id: Int, shelter: Int) {
+  claim succeeds == any fish in old @school {
+    fish.id == id and (fish.home == shelter or (old self).has_berth(shelter))
+  }
+
+  claim if fails {
+    identical(self, old self)
+  } else {
+    @school.size == old @school.size and every at, fish in old @school {
+      @school[at].id == fish.id
+        and @school[at].home == (if fish.id == id { shelter } else { fish.home })
+    }
+  }
+
   at = @school.find_where(fish => fish.id == id) else fail Refusal.no_such_fish
   if @school[at].home == shelter { return }
   if not @has_berth(shelter) { fail Refusal.shelter_is_full }
@@ -319,6 +332,17 @@ pub fn Tank.rehome(edit self, id: Int, shelter: Int) {
 
 // Sets two roommates courting, in place of any mates that they had.
 pub fn Tank.pair(edit self, first_id: Int, second_id: Int) {
+  claim succeeds == are_grown_roommates(first_id, second_id, old @school)
+  claim if fails {
+    identical(self, old self)
+  } else {
+    any pair in @pairs { pair.first == first_id and pair.second == second_id }
+  }
+
+  claim every pair in old @pairs {
+    pair.has(first_id) or pair.has(second_id) or @pairs.has(pair)
+  }
+
   first = @fish(first_id) else fail Refusal.no_such_fish
   second = @fish(second_id) else fail Refusal.no_such_fish
   if first.id == second.id or first.home != second.home { fail Refusal.living_apart }
@@ -338,6 +362,13 @@ pub fn Tank.part(edit self, id: Int) {
 }
 
 pub fn Tank.give_away(edit self, id: Int) {
+  claim succeeds == (old @school.size > 2 and any fish in old @school { fish.id == id })
+  claim if fails {
+    identical(self, old self)
+  } else {
+    @school.size == old @school.size - 1 and every fish in @school { fish.id != id }
+  }
+
   at = @school.find_where(fish => fish.id == id) else fail Refusal.no_such_fish
   if @school.size == 2 { fail Refusal.last_two }
   @part(id)
