@@ -12,6 +12,10 @@ import ./progress { Progress, Spares }
 import ./roster { Roster }
 import ./scope { Scope }
 import ./sound
+import ./tank { Tank }
+
+// Nothing that's pressed, dragged or typed can make time pass for the voices.
+claim never uses Tank.tick except [game.keep_time]
 
 view Page() {
   <div class="page dark" on.keydown.escape={hand.let_go()}>

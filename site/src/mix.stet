@@ -3,6 +3,7 @@
 import ./fish { Fish }
 import ./layout { width }
 import ./point { Point }
+import ./tank { Tank, holds_twenty }
 
 // Loudness is counted in parts of this, which is the most that the speaker can play undistorted.
 pub const full_scale = 10_000
@@ -32,6 +33,11 @@ pub fn tones(school: [Fish], ear: Point? = none) -> List<Tone> {
     every tone in result { tone.loudness > 0 }
   }
 
+  // Listening to the whole tank, every fish gets the same share.
+  claim if ear is none {
+    every tone in result { tone.loudness == full_scale / max(school.size, 6) }
+  }
+
   // Distortion would add tones that no fish makes.
   claim result.sum(tone => tone.loudness) <= full_scale
 
@@ -43,6 +49,29 @@ pub fn tones(school: [Fish], ear: Point? = none) -> List<Tone> {
     loudness: full_scale * weight(fish.body.place, ear) / unit,
     pan: (fish.body.place.x / width - 0.5) * 1.2,
   })
+}
+
+// A tone's loudness and side come from where the fish are, so no jam or hunger can make one throb.
+pub proof fn only_places_set_levels(school: [Fish], others: [Fish], ear: Point?) {
+  require school.size == others.size
+  require every at, fish in school { identical(fish.body.place, others[at].body.place) }
+
+  claim every at, tone in tones(school, ear) {
+    tone.loudness == tones(others, ear)[at].loudness
+      and identical(tone.pan, tones(others, ear)[at].pan)
+  }
+}
+
+// Each fish of any tank has just one tone, which is in its range and at least 0.1% of full scale.
+pub proof fn sounds_each_fish_once(tank: Tank, ear: Point?) {
+  spec heard = tones(tank.school, ear)
+  claim every at, fish in tank.school {
+    fish.voice.range.holds(heard[at].pitch)
+      and heard[at].loudness >= 10
+      and every other, tone in heard { (tone.fish == fish.id) == (other == at) }
+  }
+
+  holds_twenty(tank)
 }
 
 // This falls off smoothly, so that a fish that's rocking in place doesn't seem to throb.

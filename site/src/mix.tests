@@ -1,5 +1,3 @@
-import ./tank { Tank }
-
 test "each fish is heard at its own pitch, on its own side of the tank" {
   heard = tones(Tank().school)
   expect heard.map(tone => (tone.fish, tone.pitch))

@@ -119,6 +119,25 @@ pub spec fn Tank.lets_feed(self, fish: Fish) -> Bool {
     and not is_jammed(fish, @school, @layout)
 }
 
+pub proof fn holds_twenty(tank: Tank) {
+  claim tank.school.size <= 20
+
+  fill_berths(tank.school, tank.layout.shelters.size)
+}
+
+proof fn fill_berths(school: [Fish], shelters: Size) {
+  require every shelter in 0..shelters { school.count(fish => fish.home == shelter) <= berths }
+
+  claim school.count(fish => fish.home < shelters) <= berths * shelters
+
+  if shelters > 0 {
+    fill_berths(school, shelters - 1)
+    prove school.count(fish => fish.home < shelters)
+      == school.count(fish => fish.home < shelters - 1)
+        + school.count(fish => fish.home == shelters - 1)
+  }
+}
+
 // The tank starts with a problem to hear: three fish share a shelter, and have two notes among
 // them.
 pub fn Tank.new(seed: Int = 0) -> Tank {
