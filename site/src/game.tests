@@ -61,6 +61,7 @@ test "a save that breaks a rule isn't loaded" {
     (good.replace(`{"x":850,"y":150}`, `{"x":700,"y":200}`), 4),
     (good.replace(`"clear_ticks":0`, `"clear_ticks":-1`), 4),
     (good.replace(`"clear_ticks":0`, `"clear_ticks":9223372036854775807`), 4),
+    (good.replace(`"place":{"x":310`, `"place":{"x":1e308`), 4),
     (good.first_bytes(40), 4),
   )
   tab = open_blank_tab()

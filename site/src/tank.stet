@@ -35,6 +35,7 @@ pub type Tank {
   claim every fish in @school { fish.id < @next_id }
   claim every fish in @school { fish.home < @layout.shelters.size }
   claim every fish in @school { 0 <= fish.clear_ticks <= @calendar.ticks }
+  claim every fish in @school { fish.body.is_in_water() }
   // allow(slow-guard): A tank has berths for only twenty fish.
   claim every later in 0..@school.size {
     every earlier in 0..later { @school[earlier].id < @school[later].id }
