@@ -19,6 +19,12 @@ pub fn mate_of(id: Int, pairs: [Pair]) -> Size? {
 // The mate that a fish would chirp to at this moment. One calls three times, and the other answers
 // twice. Pairs court only by day, and each keeps its own time.
 pub fn serenaded_by(id: Int, pairs: [Pair], calendar: Calendar) -> Int? {
+  claim if result is some(mate) {
+    not calendar.is_night() and any pair in pairs {
+      (pair.first == id and pair.second == mate) or (pair.second == id and pair.first == mate)
+    }
+  }
+
   pair = try pairs.first_where(pair => pair.has(id))
   if calendar.is_night() { return none }
 

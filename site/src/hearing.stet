@@ -19,6 +19,13 @@ pub fn signals_at(listener: Fish, school: [Fish], layout: Layout) -> List<Signal
     is_strong: layout.reach(sender.body.place, listener.body.place) == :strong,
   })
 
+  claim result.is_empty() == not school.any(sender => reaches(sender, listener, layout))
+  claim every signal in result {
+    any sender in school {
+      sender.id == signal.sender and reaches(sender, listener, layout)
+    }
+  }
+
   var heard = List<Signal>()
   for sender in school {
     reach = layout.reach(sender.body.place, listener.body.place)

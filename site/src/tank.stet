@@ -120,6 +120,13 @@ pub spec fn Tank.lets_feed(self, fish: Fish) -> Bool {
     and not is_jammed(fish, @school, @layout)
 }
 
+// A fish chirps only by day, and only to a mate whose signal reaches it.
+spec fn Tank.lets_chirp(self, fish: Fish) -> Bool {
+  not @calendar.is_night() and any mate in @school {
+    reaches(mate, fish, @layout) and any pair in @pairs { pair.has(fish.id) and pair.has(mate.id) }
+  }
+}
+
 pub proof fn holds_twenty(tank: Tank) {
   claim tank.school.size <= 20
 
@@ -211,6 +218,10 @@ pub fn Tank.tick(edit self) {
     }
   }
 
+  claim every at, fish in old @school {
+    if @school[at].voice.is_chirping { (old self).lets_chirp(fish) }
+  }
+
   // A fish joins the tank only at dawn, and only as the fry of a pair that was courting.
   claim every at in (old @school).size..@school.size {
     @calendar.is_dawn() and is_hatched_by(@school[at], old @pairs, @school)
@@ -232,6 +243,11 @@ fn Tank.a_tick_later(self, fish: Fish) -> Fish {
   proved require fish.home < @layout.shelters.size
 
   claim result.id == fish.id and result.home == fish.home
+  claim if result.voice.is_chirping { @lets_chirp(fish) }
+  claim if not @school.any(other => reaches(other, fish, @layout)) {
+    result.voice.pitch == fish.voice.pitch
+  }
+
   claim result.clear_ticks == (if @lets_feed(fish) { fish.clear_ticks + 1 } else { 0 })
 
   heard = signals_at(fish, @school, @layout)
