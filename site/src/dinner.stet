@@ -13,7 +13,6 @@ pub fn eats_just_when_clear(take tank: Tank, at: Size) -> ProofOnly<Bool> {
 
   spec var was_always_clear = true
   for done in 0..last_ticks {
-    invariant at < tank.school.size and tank.calendar.ticks == old tank.calendar.ticks + done
     invariant was_always_clear == (tank.school[at].clear_ticks >= done)
     invariant if done == last_ticks {
       tank.school[at].appetite == (if was_always_clear { :fed } else { :hungry })

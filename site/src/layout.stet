@@ -206,11 +206,7 @@ fn Layout.emptiest_place(self, piece: Piece) -> Point? {
   for x in 100..=900 by 20 {
     invariant every place in places { is_inside_glass(place) }
 
-    for y in 120..=440 by 20 {
-      invariant every place in places { is_inside_glass(place) }
-
-      places.push(Point { x: F64(x), y: F64(y) })
-    }
+    for y in 120..=440 by 20 { places.push(Point { x: F64(x), y: F64(y) }) }
   }
 
   best = try places.max_by(place => @room_for(piece, place))

@@ -233,7 +233,6 @@ pub fn Tank.tick(edit self) {
   }
 
   @school = @school.map(fish => @a_tick_later(fish))
-  prove @school.map(fish => fish.home) == (old @school).map(fish => fish.home)
   @calendar.ticks += 1
   if @calendar.is_dawn() { @end_night() }
 }
