@@ -166,6 +166,13 @@ fn Voice.glide(edit self, aim: Int) {
   @pitch = aim.clamp(@pitch - step, @pitch + step)
 }
 
+// Courting doesn't move a steady pitch, so the rules below hold for a courting fish too.
+pub proof fn courts_in_tune(voice: Voice, heard: [Signal], whim: Whim, mate: Int) {
+  spec courting = voice.after(heard, whim, calls_to: mate)
+  spec single = voice.after(heard, whim)
+  claim courting.pitch == single.pitch and courting.note == single.note
+}
+
 // A fish that keeps its note never leans toward the fish that jams it worst. It does lean away,
 // until it's 3 Hz off that note.
 pub proof fn leans_away(voice: Voice, heard: [Signal], whim: Whim) {
