@@ -1,5 +1,6 @@
 // Keeps the speaker playing the tank.
 import icons { Icon }
+import storage
 import widgets/toasts
 import ./ear
 import ./speaker { Speaker }
@@ -7,6 +8,10 @@ import ./speaker { Speaker }
 var speaker: Speaker? = none
 var is_on = false
 var volume = 70
+
+// Tabs share one tank, so two that were on would play each fish twice. A tab that's turned on
+// changes this number, which turns the others off.
+live turn = storage.slot("sound", 0, shows_notice: false, on.outside_change: @is_on = false)
 
 pub live has_been_on = @speaker is not none
 
@@ -17,7 +22,11 @@ pub fn toggle() {
   }
 
   @is_on = not @is_on
-  if @is_on { wake() }
+  if @is_on {
+    // The step is random so that two tabs that are turned on at once save different numbers.
+    @turn.set(@turn.value +% (1 + Random.below(1_000_000)))
+    wake()
+  }
 }
 
 // A phone may have suspended the sound, as for a call, and lets it go on only after a press.
