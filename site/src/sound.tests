@@ -1,3 +1,4 @@
+import random
 import test_tabs { BrowserTab, open_tab }
 
 with test_tabs
@@ -14,28 +15,25 @@ test "listening in a second tab silences the first, so no fish is played twice" 
   expect is_sounding(second) and not is_sounding(first)
 }
 
-type Which = Int where 0 <= it < 3
-type Step = press_sound(Which) | reload(Which) | tend(Which)
-type Steps = List<Step> where it.size <= 10
-
-test "whatever is done in three tabs, only the one that was last turned on sounds" (steps: Steps) {
+// This is one long walk, since opening three tabs in Chromium for each of many short ones is slow.
+test "whatever is done in three tabs, only the one that was last turned on sounds" {
   set_time_limit(120s)
   tabs = [open_tab("/"), open_tab("/"), open_tab("/")]
-  tabs[0].click("Sound")
-  var sounding: Int? = 0
-  for step in steps {
-    match step {
-      :press_sound(which) => {
-        tabs[which].click("Sound")
-        sounding = if sounding == which { none } else { which }
-      }
-      :reload(which) => {
+  var rng = random.new(1), sounding: Int? = none
+  for _ in 0..80 {
+    which = rng.below(tabs.size)
+    match rng.below(5) {
+      0 => tabs[which].press_in("Reed shelter", "left")
+      1 => {
         tabs[which].reload()
         if sounding == which { sounding = none }
       }
-      :tend(which) => tabs[which].press_in("Reed shelter", "left")
+      else => {
+        tabs[which].click("Sound")
+        sounding = if sounding == which { none } else { which }
+      }
     }
 
-    for which, tab in tabs { expect is_sounding(tab) == (sounding == which) }
+    for at, tab in tabs { expect is_sounding(tab) == (sounding == at) }
   }
 }
