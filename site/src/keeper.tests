@@ -79,3 +79,12 @@ test "the encore can be met too, and the finished tank reads back as it was save
   expect tank.goal is none
   expect json.try_decode<Tank>(json.encode(tank)) == tank
 }
+
+// Two tones at just one frequency never drift, so if they're out of step, they stay canceled.
+test "no two fish of a grown family hold a note at just the same pitch" {
+  set_time_limit(120s)
+  pitches = played(each(1, 4), until: :encore).school
+    .filter(fish => fish.voice.is_in_tune())
+    .map(fish => fish.voice.pitch)
+  expect pitches.size >= 16 and Set.of(pitches).size == pitches.size
+}
