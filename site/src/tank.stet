@@ -71,6 +71,10 @@ pub type Tank {
   claim every pub method except [tick] {
     if (old @calendar).is_night() { @calendar == old @calendar }
   }
+  // Fish come to share an accent only by way of an older save, which may have some that do.
+  claim every method {
+    if have_own_accents(old @school) { have_own_accents(@school) }
+  }
   // No id is used twice, so a fry can't be taken for a fish that has gone.
   claim every method {
     @next_id >= old @next_id and every fish in @school {
@@ -85,6 +89,12 @@ spec fn are_grown_roommates(first: Int, second: Int, school: [Fish]) -> Bool {
     one.id == first and not one.is_fry and any other in school {
       other.id == second and not other.is_fry and other.home == one.home
     }
+  }
+}
+
+spec fn have_own_accents(school: [Fish]) -> Bool {
+  every later in 0..school.size {
+    every earlier in 0..later { school[earlier].voice.accent != school[later].voice.accent }
   }
 }
 
@@ -133,6 +143,19 @@ pub proof fn holds_twenty(tank: Tank) {
   fill_berths(tank.school, tank.layout.shelters.size)
 }
 
+// No two fish that are in tune have just the same pitch, so they can't cancel each other for good.
+pub proof fn has_no_unison(tank: Tank) {
+  require have_own_accents(tank.school)
+
+  claim every i, one in tank.school {
+    every j, other in tank.school {
+      if i != j and one.voice.is_in_tune() and other.voice.is_in_tune() {
+        one.voice.pitch != other.voice.pitch
+      }
+    }
+  }
+}
+
 proof fn fill_berths(school: [Fish], shelters: Size) {
   require every shelter in 0..shelters { school.count(fish => fish.home == shelter) <= berths }
 
@@ -149,6 +172,8 @@ proof fn fill_berths(school: [Fish], shelters: Size) {
 // The tank starts with a problem to hear: three fish share a shelter, and have two notes among
 // them.
 pub fn Tank.new(seed: Int = 0) -> Tank {
+  claim have_own_accents(result.school)
+
   layout = Layout()
   (low, high) = (Range { lowest: 2, highest: 3 }, Range { lowest: 3, highest: 5 })
   (first, second) = (layout.shelters[0], layout.shelters[1])

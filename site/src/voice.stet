@@ -35,7 +35,7 @@ pub type Voice {
   // The note that the fish is on, or is sliding to.
   pub readonly note: Note,
   pub readonly is_chirping: Bool = false,
-  accent: Accent,
+  pub readonly accent: Accent,
   patience: Int,
 }
   claim @range.holds(@pitch)
