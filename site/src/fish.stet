@@ -3,7 +3,7 @@ import ./body { Body }
 import ./courtship { Pair }
 import ./point { Point }
 import ./range { Range }
-import ./voice { Voice, ticks_a_second }
+import ./voice { Accent, Voice, ticks_a_second }
 
 // A fish has its dinner if it ends the night with this many clear ticks in a row at its feeder.
 pub const ticks_to_find_food = 3 * ticks_a_second
@@ -34,11 +34,24 @@ pub data Fish {
 
 pub Fish is Json
 
-pub fn Fish.new(id: Size, range: Range, home: Size, place: Point) -> Fish {
+// `school` has the fish that it's joining.
+pub fn Fish.new(id: Size, range: Range, home: Size, place: Point, school: [Fish] = []) -> Fish {
   claim result.id == id and result.home == home and result.voice.range == range
+  claim every other in school { other.voice.accent != result.voice.accent }
 
-  voice = Voice(range, id * 5 % 13 - 6, starts_higher: id % 2 == 1)
+  voice = Voice(range, accent_for(id, school), starts_higher: id % 2 == 1)
   Fish { id, voice, body: Body { place }, home }
+}
+
+// Ids spread the accents out. If this one's is taken, it gets the first that's free.
+fn accent_for(id: Size, school: [Fish]) -> Accent {
+  usual = id * 5 % 13 - 6
+  if school.all(fish => fish.voice.accent != usual) { return usual }
+  for accent in -6..=13 {
+    if school.all(fish => fish.voice.accent != accent) { return accent }
+  }
+
+  panic("a tank that has a berth has fewer than twenty fish")
 }
 
 // Once the names run out they come round again, with a number.

@@ -306,7 +306,10 @@ fn Tank.end_night(edit self) {
     hatched: [],
   }
 
-  for pair in copy @pairs {
+  for at, pair in copy @pairs {
+    invariant if have_own_accents(old @school) { have_own_accents(@school) }
+    invariant every done in (old @pairs)[..at] { @has_had_its_chance(done, (old @school).size) }
+
     fry = @fry_of(pair) else continue
     night.hatched.push(fry.id)
     @next_id += 1
@@ -320,6 +323,10 @@ fn Tank.end_night(edit self) {
 // A pair has a fry if both have eaten, and there's a berth for it.
 fn Tank.fry_of(self, pair: Pair) -> Fish? {
   claim if result is some(fry) { fry.id == @next_id and @has_berth(fry.home) }
+  claim if result is some(fry) {
+    every fish in @school { fish.voice.accent != fry.voice.accent }
+  }
+
   claim if result is some(fry) { fry.parents == pair and is_hatched_by(fry, [pair], @school) }
   claim if result is some(fry)
       and @fish(pair.first) is some(one)
@@ -335,7 +342,7 @@ fn Tank.fry_of(self, pair: Pair) -> Fish? {
   var rng = random.stream(@seed, @next_id)
   chance = Chance { takes_after_first: rng.chance(0.5), drift: rng.between(-1, 1) }
   range = inherit(first.voice.range, second.voice.range, chance)
-  fry = Fish(@next_id, range, try @nursery_for(first), first.body.place)
+  fry = Fish(@next_id, range, try @nursery_for(first), first.body.place, school: @school)
   Fish { ..fry, parents: pair, is_fry: true }
 }
 

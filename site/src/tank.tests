@@ -190,6 +190,25 @@ test "a full tank that the first release saved still loads" {
   expect (tank.school.size, tank.pairs.size, tank.layout.pieces().size) == (20, 6, 8)
 }
 
+test "an older save, whose fish share accents, gives a fry one of its own" {
+  var tank = json.decode<Tank>(full_tank)
+  tank.give_away(tank.school[19].id)
+  for edit fish in tank.school { fish.appetite = :fed }
+  tank.next_id += each(0..13)
+  fry = tank.fry_of(tank.pairs[0]) else panic("no fry")
+  expect tank.school.all(fish => fish.voice.accent != fry.voice.accent)
+}
+
+test "the twentieth fish finds an accent too, and all are well short of a throb apart" {
+  var school = List<Fish>()
+  for at in 0..20 {
+    school.push(Fish(13 * at, Range { lowest: 2, highest: 3 }, 0, Point {}, school))
+  }
+
+  accents = school.map(fish => fish.voice.accent).sorted()
+  expect Set.of(accents).size == 20 and accents[19] - accents[0] < 20
+}
+
 type Few = Int where 0 <= it < 6
 
 type Care =

@@ -23,8 +23,8 @@ const eagerness = 3
 pub data Signal { sender: Int, pitch: Pitch, is_strong: Bool }
 
 // Each fish holds its notes a few hundredths of a hertz off true. Without that, two far-apart fish
-// on one note could cancel each other out for good.
-pub type Accent = Int where -6 <= it <= 6
+// on one note could cancel each other out for good. There's an accent for each of twenty fish.
+pub type Accent = Int where -6 <= it <= 13
 
 // A random number, which keeps two fish from always doing the same thing at once.
 pub type Whim = Int where 0 <= it < least_patience
