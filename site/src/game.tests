@@ -103,3 +103,14 @@ test "the tank waits while its tab is hidden" {
   wait(100ms)
   expect tab.texts(role(:timer)) == ["Day 1 · dinner in 24 s"]
 }
+
+test "a save that can't be read is reported, and the next dawn doesn't write over it" {
+  text = json.encode(Tank()).replace(`"accent":-6`, `"accent":99`)
+  tab = open_blank_tab()
+  tab.store(:local, "tank", text)
+  tab.visit("/")
+  tab.set_frame_rate(4)
+  wait(45s)
+  expect tab.stored(:local, "tank") == text
+  expect tab.has_text(role(:alert), "can't be read")
+}
