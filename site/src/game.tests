@@ -114,3 +114,34 @@ test "a save that can't be read is reported, and the next dawn doesn't write ove
   expect tab.stored(:local, "tank") == text
   expect tab.has_text(role(:alert), "can't be read")
 }
+
+fn is_warned(tab: BrowserTab) -> Bool { tab.count(css(".unreadable")) == 1 }
+
+test "only a change of the keeper's replaces a save that can't be read, and only after a warning" {
+  good = json.encode(Tank())
+  text = each("", good.first_bytes(40), good.replace(`"home":0`, `"home":2`))
+  was_open = each(false, true)
+  tab = open_blank_tab()
+  tab.store(:local, "tank", if was_open { good } else { text })
+  tab.visit("/")
+  tab.set_frame_rate(4)
+  expect is_warned(tab) == not was_open
+  tab.store(:local, "tank", text)
+
+  always(
+    () => is_warned(tab) and tab.stored(:local, "tank") == text,
+    () => {
+      for label in ["Dov", "Listen close", "Give away…", "Cancel", "New tank", "Cancel"] {
+        tab.click(label)
+      }
+
+      wait(45s)
+    },
+  )
+
+  expect tab.has_text(role(:timer), "Day 2")
+  move_cleo(tab)
+  expect not is_warned(tab) and tab.stored(:local, "tank.unread") == text
+  tab.reload()
+  expect households(tab) == ["Moss · 2 of 4", "Reed · 2 of 4"] and not is_warned(tab)
+}
