@@ -31,6 +31,7 @@ hgroup p { margin: 0; font-size: 0.85rem; color: var(--muted-foreground) }
 
 main { display: grid; grid-template-columns: minmax(0, 1fr) 350px; align-items: start; gap: 14px }
 .tending { display: grid; gap: 10px }
+.unreadable { margin: 0 }
 
 aside {
   display: flex;

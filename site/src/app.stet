@@ -40,6 +40,12 @@ view Page() {
       <div class="tending">
         <Progress/>
         <div class="stage"><Aquarium/><Spares/><sound.Invitation/></div>
+        if game.is_save_unreadable {
+          <p class="alert warning unreadable" role="alert">
+            "Your saved tank can't be read, and reloading may help. Any change that you make to this "
+            "tank will replace it."
+          </p>
+        }
         <Card/>
       </div>
       <aside><Scope/><Roster/></aside>

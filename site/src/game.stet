@@ -19,6 +19,9 @@ const longest_frame_ms = 250.0
 // When another tab saves the tank, this one takes that up, so that neither undoes the other's work.
 live saved = storage.slot<Tank?>("tank", none, on.outside_change: take_up_saved())
 
+// Such a save may be a later release's, so it's left alone until the keeper changes this tank.
+pub live is_save_unreadable = @saved.is_unreadable
+
 pub var tank: Tank = @saved.value else new_tank()
 
 // The fish that the keeper is looking at.
@@ -53,7 +56,7 @@ task keep_time {
 fn tick() {
   goal = copy @tank.goal
   @tank.tick()
-  if @tank.calendar.is_dawn() { save() }
+  if @tank.calendar.is_dawn() and not @is_save_unreadable { save() }
   if @tank.goal != goal {
     toasts.show(describe.success(@tank), kind: :success, duration: 9s)
   }
