@@ -1,3 +1,4 @@
+import ./describe
 import ./fish { Appetite }
 import ./range { forecast }
 import ./voice { ticks_a_second }
@@ -207,6 +208,16 @@ test "the twentieth fish finds an accent too, and all are well short of a throb 
 
   accents = school.map(fish => fish.voice.accent).sorted()
   expect Set.of(accents).size == 20 and accents[19] - accents[0] < 20
+}
+
+fn Tank.is_promised_a_fry(self, fish: Fish) -> Bool {
+  describe.prospects(fish, self).starts_with("If both eat, a fry hatches")
+}
+
+test "six pairs aren't all promised the last berth" {
+  var tank = json.decode<Tank>(full_tank)
+  tank.give_away(tank.school[19].id)
+  expect tank.pairs.size == 6 and tank.school.count(fish => tank.is_promised_a_fry(fish)) == 2
 }
 
 type Few = Int where 0 <= it < 6
