@@ -220,6 +220,22 @@ test "six pairs aren't all promised the last berth" {
   expect tank.pairs.size == 6 and tank.school.count(fish => tank.is_promised_a_fry(fish)) == 2
 }
 
+type Gifts = List<u8> where it.size <= 8
+
+test "a card promises a fry just if one hatches when everyone eats" (gifts: Gifts) {
+  var tank = json.decode<Tank>(full_tank)
+  for gift in gifts { tank.give_away(tank.school[gift % tank.school.size].id) }
+  evening = copy tank
+  for edit fish in tank.school { fish.clear_ticks = 180 }
+  tank.end_night()
+
+  hatched = tank.school[evening.school.size..]
+  for fish in evening.school {
+    has_fry = hatched.any(fry => fry.parents is some(pair) and pair.has(fish.id))
+    expect evening.is_promised_a_fry(fish) == has_fry
+  }
+}
+
 type Few = Int where 0 <= it < 6
 
 type Care =
