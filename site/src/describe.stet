@@ -3,7 +3,7 @@ import ./chord { in_hertz, letter_of }
 import ./courtship { mate_of }
 import ./fish { Fish, name_of }
 import ./range { forecast }
-import ./tank { Night, Tank }
+import ./tank { Night, Tank, berths }
 import ./voice { Signal }
 import ./words { listed }
 
@@ -55,8 +55,12 @@ pub fn prospects(fish: Fish, tank: Tank) -> Text {
   mate = tank.fish(mate_id) else return ""
   if tank.nursery_for(fish) is none { return "Every shelter is full, so no fry can hatch." }
 
+  // Berths go to the pairs that have been courting longest.
+  free = berths * tank.layout.shelters.size - tank.school.size
+  has_berth = tank.pairs[..min(free, tank.pairs.size)].any(pair => pair.has(fish.id))
+  condition = if has_berth { "If both eat" } else { "If both eat and other pairs leave a berth" }
   ranges = forecast(fish.voice.range, mate.voice.range).map(range => range.label())
-  "If both eat, a fry hatches at dawn, with the range {listed(ranges, joiner: "or")}."
+  "{condition}, a fry hatches at dawn, with the range {listed(ranges, joiner: "or")}."
 }
 
 pub fn night(report: Night) -> Text {

@@ -218,6 +218,8 @@ test "six pairs aren't all promised the last berth" {
   var tank = json.decode<Tank>(full_tank)
   tank.give_away(tank.school[19].id)
   expect tank.pairs.size == 6 and tank.school.count(fish => tank.is_promised_a_fry(fish)) == 2
+  last = tank.fish(tank.pairs[5].first) else panic("no such fish")
+  expect describe.prospects(last, tank).starts_with("If both eat and other pairs leave a berth, a")
 }
 
 type Gifts = List<u8> where it.size <= 8
