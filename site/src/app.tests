@@ -109,3 +109,30 @@ test "an icon button says what it does" {
   wait(1s)
   expect tab.texts(role(:tooltip)) == ["New tank"]
 }
+
+// Ada and Cleo have gone hungry, and Bo and Cleo are courting.
+fn open_troubled() -> BrowserTab {
+  var tank = Tank()
+  tank.serve_dinner()
+  while tank.calendar.is_night() { tank.tick() }
+  tank.pair(1, 2)
+  tab = open_blank_tab()
+  tab.store(:local, "tank", json.encode(tank))
+  tab.visit("/")
+  tab
+}
+
+test "the keyboard can find out what the marks beside a fish's name mean" {
+  tab = open_troubled()
+  tab.focus("Bo")
+  for (key, name, tip) in [
+    ("shift+tab", "Ada", "Went hungry"),
+    ("tab", "Bo", "Courting"),
+    ("tab", "Cleo", "Courting · Went hungry"),
+    ("tab", "Dov", ""),
+  ] {
+    tab.press(key)
+    wait(1s)
+    expect tab.is_focused(name) and tab.texts(role(:tooltip)).join("") == tip
+  }
+}
