@@ -136,3 +136,10 @@ test "the keyboard can find out what the marks beside a fish's name mean" {
     expect tab.is_focused(name) and tab.texts(role(:tooltip)).join("") == tip
   }
 }
+
+test "every tooltip is on something that the keyboard can reach" {
+  tab = open_troubled()
+  tab.click("Cleo")
+  expect tab.count(css(".roster [data-tip]")) >= 3
+  expect tab.count(css("[data-tip]:not(button)")) == 0
+}
