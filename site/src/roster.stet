@@ -65,10 +65,19 @@ fn toggle(id: Int) {
   Window.scroll_into_view("card")
 }
 
+table meaning_of_marks(is_courting: Bool, is_hungry: Bool) -> Str? {
+  true  | true  => "Courting · Went hungry"
+  true  | false => "Courting"
+  false | true  => "Went hungry"
+  false | false => none
+}
+
 view Row(fish: Fish) {
   live range = fish.voice.range
   live pitch = fish.voice.sounding()
   live is_jammed = game.jams.any(jam => jam.involves(fish.id))
+  live is_courting = game.tank.pairs.any(pair => pair.has(fish.id))
+  live is_hungry = fish.appetite == :hungry
 
   <button
     class="plain line pitched"
@@ -76,15 +85,17 @@ view Row(fish: Fish) {
     style.--hue={hue_of(@pitch)}
     aria-label={fish.name()}
     aria-pressed={game.chosen_id == fish.id}
+    data-tip={meaning_of_marks(@is_courting, @is_hungry)}
+    data-tip-side="left"
     on.click={toggle(fish.id)}
   >
     <span class="name">
       {fish.name()}
-      if game.tank.pairs.any(pair => pair.has(fish.id)) {
-        <span class="courting" data-tip="Courting"><Icon name={icons.heart}/></span>
+      if @is_courting {
+        <span class="courting"><Icon name={icons.heart}/></span>
       }
-      if fish.appetite == :hungry {
-        <span class="hungry" data-tip="Went hungry"><Icon name={icons.frown}/></span>
+      if @is_hungry {
+        <span class="hungry"><Icon name={icons.frown}/></span>
       }
     </span>
     <span class="track">
