@@ -228,6 +228,12 @@ pub fn Tank.tick(edit self) {
       }
   }
 
+  // A fry grows up just when it has had a dinner.
+  claim every at, fish in old @school {
+    @school[at].is_fry
+      == (fish.is_fry and not (@calendar.is_dawn() and @school[at].appetite == :fed))
+  }
+
   // A fish that's jammed as the night ends goes hungry.
   claim every at, fish in old @school {
     if @calendar.is_dawn()
@@ -390,6 +396,8 @@ pub fn Tank.rehome(edit self, id: Int, shelter: Int) {
     }
   }
 
+  claim every pair in old @pairs { pair.has(id) or @pairs.has(pair) }
+
   at = @school.find_where(fish => fish.id == id) else fail Refusal.no_such_fish
   if @school[at].home == shelter { return }
   if not @has_berth(shelter) { fail Refusal.shelter_is_full }
@@ -435,6 +443,8 @@ pub fn Tank.give_away(edit self, id: Int) {
   } else {
     @school.size == old @school.size - 1 and every fish in @school { fish.id != id }
   }
+
+  claim every pair in old @pairs { pair.has(id) or @pairs.has(pair) }
 
   at = @school.find_where(fish => fish.id == id) else fail Refusal.no_such_fish
   if @school.size == 2 { fail Refusal.last_two }
