@@ -10,3 +10,14 @@ test "listening in one place turns the far fish down, but not off" {
   heard = tones(Tank().school, ear: Point { x: 690.0, y: 340.0 })
   expect heard.map(tone => tone.loudness) == [33, 33, 33, 1666]
 }
+
+test "a far fish that only nibbles doesn't jump in loudness" {
+  var tank = Tank()
+  for _ in 0..34 * 60 { tank.tick() }
+  ear = Point { x: 0.0, y: 435.0 }
+  for _ in 0..5 * 60 {
+    before = tones(tank.school, ear)[2].loudness
+    tank.tick()
+    expect (tones(tank.school, ear)[2].loudness - before).abs() <= 1
+  }
+}
