@@ -21,3 +21,38 @@ test "a far fish that only nibbles doesn't jump in loudness" {
     expect (tones(tank.school, ear)[2].loudness - before).abs() <= 1
   }
 }
+
+// How many times these levels turn back by more than 15%.
+fn swings(levels: [Int]) -> Int {
+  var count = 0, peak = levels[0], is_rising = true
+  for level in levels {
+    if (level > peak) == is_rising {
+      peak = level
+    } else if 100 * (level - peak).abs() > 15 * max(level, peak) {
+      count += 1
+      peak = level
+      is_rising = not is_rising
+    }
+  }
+
+  count
+}
+
+expect swings([100, 90, 100, 90]) == 0 and swings([100, 80, 70, 100, 100, 80]) == 3
+
+// Loudness follows a fish's place, so one that shook would throb with no second tone near it.
+test "no fish's own movement makes it throb, resting, eating or jammed, wherever it's heard from" {
+  var tank = Tank()
+  for _ in 0..each(10, 34) * 60 { tank.tick() }
+  ten_seconds = List.filled_by(100, _ => {
+    for _ in 0..6 { tank.tick() }
+    copy tank.school
+  })
+
+  for x in 0..=1000 by 50 {
+    for y in 0..=580 by 145 {
+      heard = ten_seconds.map(school => tones(school, ear: Point { x: F64(x), y: F64(y) }))
+      for at in 0..4 { expect swings(heard.map(mix => mix[at].loudness)) <= 4 }
+    }
+  }
+}
