@@ -8,9 +8,11 @@ import ./tank { Tank, holds_twenty }
 // Loudness is counted in parts of this, which is the most that the speaker can play undistorted.
 pub const full_scale = 10_000
 
-// How much of the mix a fish gets, beside the others. Even the furthest is never quite lost.
-const full_weight = 100
-type Weight = Int where 2 <= it <= full_weight
+// How much of the mix a fish gets, beside the others. Even the furthest is never quite lost. The
+// steps are fine enough that a far fish can't be heard to cross one.
+const full_weight = 10_000
+const least_weight = 200
+type Weight = Int where least_weight <= it <= full_weight
 
 // A small school isn't turned up any louder than six fish would be.
 const least_total_weight = 6 * full_weight
@@ -51,7 +53,8 @@ pub fn tones(school: [Fish], ear: Point? = none) -> List<Tone> {
   })
 }
 
-// A tone's loudness and side come from where the fish are, so no jam or hunger can make one throb.
+// A tone's loudness and side come from where the fish are. That no fish moves in a way that throbs
+// is only tested.
 pub proof fn only_places_set_levels(school: [Fish], others: [Fish], ear: Point?) {
   require school.size == others.size
   require every at, fish in school { identical(fish.body.place, others[at].body.place) }
@@ -77,5 +80,7 @@ pub proof fn sounds_each_fish_once(tank: Tank, ear: Point?) {
 // This falls off smoothly, so that a fish that's rocking in place doesn't seem to throb.
 fn weight(place: Point, ear: Point?) -> Weight {
   distance = place.distance_to(ear else return full_weight)
-  (F64(full_weight) / (1.0 + (distance / earshot).powi(4))).to_int_clamped(2, full_weight)
+  (F64(full_weight) / (1.0 + (distance / earshot).powi(4))).to_int_clamped(
+    least_weight, full_weight,
+  )
 }

@@ -20,9 +20,9 @@ function tonesAt({ school, ear }) {
   const near = school.find(fish => fish.id === ear)?.body.place;
   const weights = school.map(({ body: { place } }) => {
     const distance = near ? Math.hypot(place.x - near.x, place.y - near.y) : 0;
-    return Math.max(2, Math.floor(100 / (1 + (distance / 130) ** 4)));
+    return Math.max(0.02, 1 / (1 + (distance / 130) ** 4));
   });
-  const total = Math.max(600, weights.reduce((sum, weight) => sum + weight));
+  const total = Math.max(6, weights.reduce((sum, weight) => sum + weight));
   return new Map(school.map((fish, at) => [fish.id, {
     hertz: hertzOf(fish.voice),
     level: Math.floor(10_000 * weights[at] / total) / 10_000,
