@@ -52,7 +52,7 @@ pub fn prospects(fish: Fish, tank: Tank) -> Text {
   if fish.is_fry { return "A fry can court once it has had a dinner." }
   mate_id =
     mate_of(fish.id, tank.pairs) else return "A pair has to be two grown fish in one shelter."
-  mate = tank.fish(mate_id) else return ""
+  mate = tank.fish(mate_id) else panic("mates are in the tank")
   if tank.nursery_for(fish) is none { return "Every shelter is full, so no fry can hatch." }
 
   // Berths go to the pairs that have been courting longest.

@@ -342,7 +342,8 @@ fn Tank.fry_of(self, pair: Pair) -> Fish? {
     }
   }
 
-  (first, second) = (try @fish(pair.first), try @fish(pair.second))
+  first = @fish(pair.first) else panic("mates are in the tank")
+  second = @fish(pair.second) else panic("mates are in the tank")
   if first.appetite != :fed or second.appetite != :fed { return none }
 
   var rng = random.stream(@seed, @next_id)
