@@ -46,6 +46,6 @@ pub table advice(goal: Goal) -> Str {
   :family => "Click a fish, and choose a roommate for it to court."
   :choir  => "Fish at one feeder need a note each, so breed for higher and lower ranges."
   :crowd  => "Keep feeders far apart, or hang a shelter between them as a screen."
-  :chord  => "A fish takes an outer note only when others crowd it off the rest."
+  :chord  => "A fish keeps its note until it's crowded off, so crowd one onto each missing note."
   :encore => "That takes seven fish at one feeder, seven at another, and four at the last."
 }
