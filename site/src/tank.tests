@@ -56,6 +56,22 @@ test "a fish that's out of everyone's reach never shifts" {
   expect tank.school[3].voice.pitch == Tank().school[3].voice.pitch
 }
 
+// README.md puts this to the owner.
+test "a fish that's left alone out of tune throbs though all eat, until it has company" {
+  var tank = Tank()
+  tank.run(11)
+  tank.rehome(0, 1)
+  tank.rehome(1, 1)
+  tank.dine()
+  tank.run(24)
+  tank.dine()
+  expect tank.hungry_count() == 0
+  expect (tank.school[0].voice.pitch, tank.school[2].voice.pitch) == (329_94, 329_04)
+  tank.rehome(3, 0)
+  tank.run(10)
+  expect tank.school.all(fish => fish.voice.is_in_tune())
+}
+
 test "fish go to their feeders at night, and home again by day" {
   var tank = Tank()
   tank.run(30)
