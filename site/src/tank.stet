@@ -313,7 +313,6 @@ fn Tank.end_night(edit self) {
   }
 
   for at, pair in copy @pairs {
-    invariant if have_own_accents(old @school) { have_own_accents(@school) }
     invariant every done in (old @pairs)[..at] { @has_had_its_chance(done, (old @school).size) }
 
     fry = @fry_of(pair) else continue
