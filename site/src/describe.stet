@@ -33,6 +33,14 @@ pub fn doing(fish: Fish, heard: [Signal]) -> Text {
   }
 }
 
+pub fn loneliness(names: [Text]) -> Text {
+  if names.size == 1 {
+    "{listed(names)} is alone and out of tune, and needs company."
+  } else {
+    "{listed(names)} are alone and out of tune, and each needs company."
+  }
+}
+
 pub fn hearing(heard: [Signal]) -> Text {
   strong = heard.filter(signal => signal.is_strong).map(signal => name_of(signal.sender))
   faint = heard.filter(signal => not signal.is_strong).map(signal => name_of(signal.sender))

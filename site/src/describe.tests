@@ -15,6 +15,11 @@ test "a fish between notes is sliding only while it hears someone" {
   expect doing(tank.school[0], []) == "Out of tune, until it hears another fish."
 }
 
+test "every fish that needs company is named, however many there are" {
+  expect loneliness(["Ada", "Bo", "Cleo", "Dov"])
+    == "Ada, Bo, Cleo and Dov are alone and out of tune, and each needs company."
+}
+
 test "a night's report names the hungry and the hatched" {
   report = Night { number: 7, fed_count: 3, hungry: [0, 2], hatched: [5, 6] }
   expect night(report) == "Night 7: Ada and Cleo went hungry. Finn and Gus hatched."

@@ -51,6 +51,15 @@ pub proof fn feels_each_jam(listener: Fish, school: [Fish], layout: Layout) {
     == is_jammed(listener, school, layout)
 }
 
+// The fish that are out of tune and hear nobody. They stay so until they have company.
+pub fn stranded(school: [Fish], layout: Layout) -> List<Fish> {
+  claim result == school.filter(fish => {
+    not fish.voice.is_in_tune() and not school.any(other => reaches(other, fish, layout))
+  })
+
+  school.filter(fish => not fish.voice.is_in_tune() and signals_at(fish, school, layout).is_empty())
+}
+
 // Two fish that blur each other's senses.
 pub data Jam { first: Fish, second: Fish }
 

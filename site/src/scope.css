@@ -5,3 +5,4 @@ h2.throbbing { color: var(--trouble) }
 p { margin: 0; font-size: 0.78rem; white-space: nowrap; color: var(--muted-foreground) }
 svg { display: block; width: 100%; max-height: 120px; mask-image: linear-gradient(90deg, #0000, #000 8% 92%, #0000) }
 .ribbon { fill: var(--tone); fill-opacity: 0.55; stroke: var(--tone); stroke-width: 0.8 }
+.lonely { margin-bottom: 4px; font-size: 0.8rem; line-height: 1.3; white-space: normal; color: var(--trouble) }

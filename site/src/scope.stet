@@ -1,9 +1,11 @@
 // What the keeper hears, drawn for anyone who can't.
 import ./chord { name_of_chord }
 import ./color { height_in_chord, hue_of }
+import ./describe
 import ./ear
 import ./game
 import ./goals { notes_of }
+import ./hearing { stranded }
 import ./ribbons { Ribbon, ribbons }
 
 const width = 330
@@ -15,6 +17,7 @@ pub view Scope() {
   live drawn = ribbons(ear.tones)
   live is_throbbing = not game.jams.is_empty() or @drawn.any(ribbon => ribbon.throbs())
   live loudest = F64(ear.tones.map(tone => tone.loudness).max() else 1)
+  live lonely = stranded(game.tank.school, game.furniture).map(fish => fish.name())
 
   <section class="scope" aria-label="Sound of the tank">
     <header>
@@ -32,6 +35,9 @@ pub view Scope() {
         />
       }
     </svg>
+    if game.jams.is_empty() and not @lonely.is_empty() {
+      <p class="lonely">{describe.loneliness(@lonely)}</p>
+    }
   </section>
 }
 

@@ -1,4 +1,6 @@
-import test_tabs { BrowserTab, css, open_tab, wait }
+import json
+import test_tabs { BrowserTab, css, open_blank_tab, open_tab, wait }
+import ./tank { Tank }
 
 with test_tabs
 
@@ -25,4 +27,40 @@ test "the scope draws a 6 Hz throb with six pinches, and names the chord once it
   wait(6s)
   expect tab.texts(css(".scope h2")) == ["C major"]
   expect tab.count(css(".ribbon")) == 3 and pinches(tab) == 0
+}
+
+fn send(tab: BrowserTab, name: Str, shelter: Str) {
+  tab.click(name)
+  tab.click(shelter)
+  tab.click("Close")
+}
+
+test "a fish that's left alone out of tune is named, until it has company" {
+  tab = open_tab("/")
+  tab.set_frame_rate(5)
+  wait(11s)
+  send(tab, "Ada", "Reed")
+  send(tab, "Bo", "Reed")
+  tab.click("Serve dinner")
+  wait(28s)
+  expect tab.texts(css(".news")) == ["Night 1: all 4 fish ate."]
+  expect tab.texts(css(".lonely")) == ["Cleo is alone and out of tune, and needs company."]
+
+  send(tab, "Dov", "Moss")
+  wait(10s)
+  expect tab.count(css(".lonely")) == 0
+  tab.click("Cleo")
+  expect tab.has_text(css(".portrait"), "in peace")
+}
+
+test "a lonely fish is named only if it's out of tune, and nobody is jammed" {
+  (pitch, is_jammed, count) = each((39596, false, 0), (39700, true, 0), (39700, false, 1))
+  var tank = Tank()
+  if not is_jammed { tank.give_away(2) }
+  tab = open_blank_tab()
+  tab.store(:local, "tank", json.encode(tank).replace("39596", "{pitch}"))
+  tab.visit("/")
+  wait(1s)
+  expect tab.count(css(".lonely"), showing: "Dov is alone") == count
+  expect tab.count(css(".lonely")) == count
 }

@@ -56,7 +56,6 @@ test "a fish that's out of everyone's reach never shifts" {
   expect tank.school[3].voice.pitch == Tank().school[3].voice.pitch
 }
 
-// README.md puts this to the owner.
 test "a fish that's left alone out of tune throbs though all eat, until it has company" {
   var tank = Tank()
   tank.run(11)
