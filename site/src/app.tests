@@ -11,6 +11,14 @@ test "the tank opens with four fish, two shelters and two feeders" {
   expect tab.texts(css(".tag")) == ["Moss", "Reed", "Worms", "Shrimp"]
 }
 
+test "feeders' names are drawn over the fish, and follow their feeders" {
+  tab = open_tab("/")
+  tab.press_in("Shrimp feeder", "left")
+  expect tab.texts(css(".fish ~ .tag")) == ["Worms", "Shrimp"]
+  expect tab.count(css(".tag ~ .fish")) == 0
+  expect tab.attribute(css(".tag", text: "Shrimp"), "x") == "830"
+}
+
 test "dinner comes by itself, or when it's served" {
   tab = open_tab("/")
   tab.set_frame_rate(5)

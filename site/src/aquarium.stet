@@ -1,7 +1,7 @@
 // The picture of the tank.
 import ./ear
 import ./fish_picture { FishPicture }
-import ./furniture { Feeder, Hanging, Shelter }
+import ./furniture { Feeder, FeederName, Hanging, Shelter }
 import ./game
 import ./hand
 import ./layout { height, width }
@@ -41,6 +41,9 @@ pub view Aquarium() {
     }
     for jam in game.jams key (jam.first.id, jam.second.id) { <marks.Throb jam={jam}/> }
     if game.chosen is some(fish) { <marks.NameTag fish={fish}/> }
+    for index, place in game.furniture.feeders key index {
+      <FeederName index={index} place={place}/>
+    }
     if hand.grip is some(grip) { <marks.Lead grip={grip}/> }
     if ear.place is some(place) { <marks.Ear place={place}/> }
   </svg>

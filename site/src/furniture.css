@@ -16,6 +16,7 @@
 .wall { fill: none; stroke: var(--clay); stroke-width: 9 }
 .grain { fill: none; stroke: #000; stroke-opacity: 0.2; stroke-width: 9; stroke-dasharray: 2 17 1 9 3 26 }
 .tag { fill: #cfe9e6; font: italic 17px var(--font-heading); text-anchor: middle; opacity: 0.85 }
+.tag.over { opacity: 1; pointer-events: none; paint-order: stroke; stroke: #04121a; stroke-width: 5; stroke-linejoin: round }
 
 .table { fill: transparent; stroke: #f5d9a0; stroke-opacity: 0.25; stroke-width: 1.5; stroke-dasharray: 2 7 }
 .lamp { fill: #ffcf7d; opacity: 0.04; transition: opacity 2s }

@@ -62,6 +62,15 @@ pub view Feeder(index: Int, place: Point, is_serving: Bool) {
         style.animation-delay="{-0.4 * F64(crumb)}s"
       />
     }
-    <text class="tag" y="50">{feeder_names[index]}</text>
   </g>
+}
+
+// A feeder's name hangs just under its cone, inside the ring of diners.
+pub fn name_place(feeder: Point) -> Point { feeder + Point { y: 38.0 } }
+
+// This is drawn apart from its feeder, so that it can lie over the fish.
+pub view FeederName(index: Int, place: Point) {
+  <text class="tag over" x={name_place(place).x} y={name_place(place).y}>
+    {feeder_names[index]}
+  </text>
 }
