@@ -39,7 +39,7 @@ pub view Aquarium() {
       is_courting = game.tank.pairs.any(pair => pair.has(fish.id))
       <FishPicture fish={fish} seconds={@seconds} is_courting={is_courting}/>
     }
-    for jam in game.jams key (jam.first.id, jam.second.id) { <marks.Throb jam={jam}/> }
+    <marks.Throbs/>
     if game.chosen is some(fish) { <marks.NameTag fish={fish}/> }
     for index, place in game.furniture.feeders key index {
       <FeederName index={index} place={place}/>

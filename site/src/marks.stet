@@ -2,9 +2,11 @@
 import ./chord { in_hertz }
 import ./color { hue_of }
 import ./fish { Fish }
+import ./furniture { name_place }
 import ./game
 import ./grip { Grip }
 import ./hearing { Jam, signals_at }
+import ./labels { Room, Spot, spread }
 import ./layout { radius }
 import ./mix { earshot }
 import ./point { Point }
@@ -49,10 +51,42 @@ pub view Senses(fish: Fish) {
   }
 }
 
-// The rings pulse at about the rate that the pair throb, and the label gives it exactly.
-pub view Throb(jam: Jam) {
+// Rings mark each pair that throb, and a label gives the rate.
+pub view Throbs() {
+  var is_phone = false
+
+  // These fit "11.9 Hz" and a feeder's name, at the two sizes that marks.css gives them.
+  live room = if @is_phone {
+    Room { width: 124, height: 38 }
+  } else {
+    Room { width: 72, height: 22 }
+  }
+
+  live names = game.furniture.feeders.map(feeder => Spot.at(name_place(feeder)))
+  live spots = spread(game.jams.map(jam => spot_above(jam)), @names, @room)
+
+  task follow_window {
+    loop {
+      @is_phone = Window.matches_media("(max-width: 600px)")
+      await Window.wait_for(["resize"])
+    }
+  }
+
+  for jam in game.jams key (jam.first.id, jam.second.id) { <Rings jam={jam}/> }
+  for at, jam in game.jams key at {
+    spot = @spots[at] else continue
+    <text class="beat" x={spot.x} y={spot.y}>"{in_hertz(jam.beat()).to_fixed(1)} Hz"</text>
+  }
+}
+
+fn spot_above(jam: Jam) -> Spot {
+  (first, second) = (jam.first.body.place, jam.second.body.place)
+  Spot.at(Point { x: (first.x + second.x) / 2.0, y: min(first.y, second.y) - 36.0 })
+}
+
+// They pulse at about the rate that the pair throb.
+view Rings(jam: Jam) {
   live beat = in_hertz(jam.beat())
-  live middle = (jam.first.body.place + jam.second.body.place) / 2.0
 
   <g class="throb" style.animation-duration="{1.0 / max(@beat.round(), 1.0)}s">
     for side, place in [jam.first.body.place, jam.second.body.place] key side {
@@ -60,9 +94,6 @@ pub view Throb(jam: Jam) {
       <circle cx={place.x} cy={place.y} r="22" stroke-opacity="0.45"/>
     }
   </g>
-  <text class="beat" x={@middle.x} y={min(jam.first.body.place.y, jam.second.body.place.y) - 36.0}>
-    "{@beat.to_fixed(1)} Hz"
-  </text>
 }
 
 pub view NameTag(fish: Fish) {

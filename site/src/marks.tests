@@ -1,0 +1,29 @@
+import json
+import test_tabs { css, open_blank_tab }
+import ./hearing { jams }
+import ./tank { Tank }
+
+with test_tabs
+
+const full_tank: Str = embed "samples/full_tank.json"
+
+// Two full shelters now share a feeder, and five pairs of fish are jammed at once.
+fn crowded_tank() -> Tank {
+  var tank = json.decode<Tank>(full_tank)
+  tank.move(:feeder(2), Point { x: 900.0, y: 455.0 })
+  tank.serve_dinner()
+  while jams(tank.school, tank.layout).size < 5 { tank.tick() }
+  tank
+}
+
+test "every throb has a label, which covers no other and no feeder's name" {
+  tab = open_blank_tab()
+  tab.store(:local, "tank", json.encode(crowded_tank()))
+  tab.visit("/")
+  for width in [1280, 601, 360] {
+    tab.resize(width, 800)
+    expect tab.count(css(".beat")) == tab.count(css(".throb")) and tab.count(css(".beat")) >= 5
+    boxes = tab.bounding_boxes(css(".beat, .tag.over"))
+    for at, box in boxes { expect not boxes[..at].any(other => other.overlaps(box)) }
+  }
+}
