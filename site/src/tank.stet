@@ -28,8 +28,8 @@ pub type Tank {
   // This is none once every goal has been met.
   pub readonly goal: Goal? = :peace,
   next_id: Size,
-  // This decides what each fry inherits.
-  seed: Int,
+  // This decides what each fry inherits. Each new tank draws its own.
+  pub readonly seed: Int,
 }
   claim @school.size >= 2
   claim every fish in @school { fish.id < @next_id }
@@ -403,6 +403,45 @@ pub fn Tank.rehome(edit self, id: Int, shelter: Int) {
   if not @has_berth(shelter) { fail Refusal.shelter_is_full }
   @part(id)
   @school[at].home = shelter
+}
+
+// Two fish trade homes, and each swims to its new one. That ends their courtships.
+pub fn Tank.swap(edit self, first_id: Int, second_id: Int) {
+  claim succeeds == any one in old @school {
+    one.id == first_id
+      and any other in old @school { other.id == second_id and other.home != one.home }
+  }
+
+  claim if fails { identical(self, old self) }
+  claim identical(self, Tank { ..old self, school: @school, pairs: @pairs })
+  claim @school.size == old @school.size and every at, fish in old @school {
+    identical(@school[at], Fish { ..fish, home: @school[at].home })
+      and (fish.id == first_id or fish.id == second_id or @school[at].home == fish.home)
+  }
+
+  claim every i, one in old @school {
+    every j, other in old @school {
+      if one.id == first_id and other.id == second_id {
+        @school[i].home == other.home and @school[j].home == one.home
+      }
+    }
+  }
+
+  claim if succeeds {
+    every pair: Pair {
+      @pairs.has(pair)
+        == ((old @pairs).has(pair) and not pair.has(first_id) and not pair.has(second_id))
+    }
+  }
+
+  first = @school.find_where(fish => fish.id == first_id) else fail Refusal.no_such_fish
+  second = @school.find_where(fish => fish.id == second_id) else fail Refusal.no_such_fish
+  (from, to) = (@school[first].home, @school[second].home)
+  if from == to { fail Refusal.has_moved }
+  @part(first_id)
+  @part(second_id)
+  @school[first].home = to
+  @school[second].home = from
 }
 
 // Sets two roommates courting, in place of any mates that they had.

@@ -179,6 +179,41 @@ test "a courtship ends when either fish moves, leaves or takes another mate" {
   expect tank.pair(0, 0) fails Refusal.living_apart
 }
 
+// Ada and Bo court in Moss, and so do Edie and Finn. Cleo and Dov court in Reed, beside Gus and
+// Hana.
+pub fn packed_tank(seed: Int = 0) -> Tank {
+  var tank = courting_tank(seed: seed)
+  for (home, lowest) in [(0, 0), (0, 4), (1, 0), (1, 5)] {
+    range = Range { lowest, highest: lowest + 1 }
+    tank.next_id += 1
+    tank.school.push(Fish(tank.next_id - 1, range, home, tank.layout.shelters[home], tank.school))
+  }
+
+  tank.pair(2, 3)
+  tank.pair(4, 5)
+  tank
+}
+
+test "two fish swap homes and swim to them, which ends just their courtships" {
+  var tank = packed_tank()
+  tank.run(5)
+  voices = tank.school.map(fish => fish.voice)
+  tank.swap(0, 2)
+  expect tank.school.map(fish => fish.home) == [1, 0, 0, 1, 0, 0, 1, 1]
+  expect tank.pairs == [Pair { first: 4, second: 5 }]
+  expect tank.school.map(fish => fish.voice) == voices
+  tank.run(7)
+  expect tank.school.all(fish => tank.layout.piece_at(fish.body.place) == :shelter(fish.home))
+}
+
+test "roommates can't swap, and nor can a fish that has gone" {
+  var tank = packed_tank()
+  expect tank.swap(0, each(0, 1)) fails Refusal.has_moved
+  expect tank.swap(0, 8) fails Refusal.no_such_fish
+  expect tank.swap(8, 0) fails Refusal.no_such_fish
+  expect tank == packed_tank()
+}
+
 test "the last two fish can't be given away" {
   var tank = Tank()
   tank.give_away(0)
@@ -259,6 +294,7 @@ type Care =
   | wait(Few)
   | dine
   | rehome(Few, Few)
+  | swap(Few, Few)
   | pair(Few, Few)
   | give_away(Few)
   | move(Few, u8, u8)
@@ -270,6 +306,7 @@ fn Tank.receive(edit self, care: Care) {
     :wait(seconds) => @run(seconds)
     :dine => @dine()
     :rehome(id, shelter) => @rehome(id, shelter)
+    :swap(first, second) => @swap(first, second)
     :pair(first, second) => @pair(first, second)
     :give_away(id) => @give_away(id)
     :move(piece, x, y) => @move(pieces[piece % pieces.size], Point { x: F64(x), y: F64(y) } * 4.0)

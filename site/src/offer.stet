@@ -1,0 +1,57 @@
+// The question of who trades homes with a fish that has been sent to a full shelter. Another tab
+// can change the tank before it's answered.
+import ./fish { Fish }
+import ./refusal { Refusal }
+import ./tank { Tank, berths }
+
+// The fish are as they were when the question was asked.
+pub type Offer {
+  pub readonly mover: Fish,
+  pub readonly shelter: Int,
+  pub readonly residents: List<Fish>,
+  // A new tank uses the same ids again, for other fish.
+  seed: Int,
+  // The residents that the mover can still swap with.
+  standing: List<Fish>,
+}
+  claim every fish in @standing { fish.home == @shelter }
+
+// It's none if the fish can simply be sent there, or can't be at all.
+pub fn Offer.of(tank: Tank, id: Int, shelter: Int) -> Offer? {
+  claim (result is not none)
+    == (tank.school.count(fish => fish.home == shelter) == 4
+      and any fish in tank.school { fish.id == id and fish.home != shelter })
+
+  mover = try tank.fish(id)
+  residents = tank.residents(shelter)
+  if mover.home == shelter or residents.size < berths { return none }
+  Offer { mover, shelter, residents, seed: tank.seed, standing: residents }
+}
+
+// A fish that has moved is out of the offer for good, even if it comes back.
+pub fn Offer.follow(edit self, tank: Tank) {
+  claim every fish in @standing { (old @standing).has(fish) }
+
+  if tank.seed != @seed or not is_unmoved(@mover, tank) { @standing.clear() }
+  @standing.retain(resident => is_unmoved(resident, tank))
+}
+
+fn is_unmoved(was: Fish, tank: Tank) -> Bool {
+  tank.school.any(fish => fish.id == was.id and fish.home == was.home)
+}
+
+pub fn Offer.accept(self, partner: Int, edit tank: Tank) {
+  claim if fails { identical(tank, old tank) }
+
+  // No fish is sent anywhere but where the keeper was told.
+  claim if succeeds {
+    old tank.seed == @seed
+      and (any fish in old tank.school { fish.id == @mover.id and fish.home == @mover.home })
+      and any fish in old tank.school { fish.id == partner and fish.home == @shelter }
+  }
+
+  var now = copy self
+  now.follow(tank)
+  if not now.standing.any(resident => resident.id == partner) { fail Refusal.has_moved }
+  tank.swap(@mover.id, partner)
+}
