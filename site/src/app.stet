@@ -12,6 +12,7 @@ import ./progress { Progress, Spares }
 import ./roster { Roster }
 import ./scope { Scope }
 import ./sound
+import ./swap { SwapDialog }
 import ./tank { Tank }
 
 // Nothing that's pressed, dragged or typed can make time pass for the voices.
@@ -50,6 +51,7 @@ view Page() {
       </div>
       <aside><Scope/><Roster/></aside>
     </main>
+    <SwapDialog/>
     <dialog.ConfirmDialog/>
     <toasts.ToastList/>
     <tooltips.Tooltips/>

@@ -79,10 +79,11 @@ view Homes(fish: Fish) {
   <div class="choices" role="group" aria-label="Shelter">
     <span>"Lives in"</span>
     for shelter in 0..game.furniture.shelters.size {
+      is_swap = shelter != fish.home and not game.tank.has_berth(shelter)
       <button
         class="small"
         aria-pressed={shelter == fish.home}
-        disabled={shelter != fish.home and not game.tank.has_berth(shelter)}
+        aria-haspopup={if is_swap { "dialog" } else { none }}
         on.click={game.rehome(fish.id, shelter)}
       >
         {shelter_names[shelter]}

@@ -61,7 +61,7 @@ test "a courtship can be called off" {
   expect tab.count(css(".courting")) == 0
 }
 
-test "a full shelter can't be chosen" {
+test "choosing a full shelter asks for a swap" {
   tab = open_tab("/")
   tab.set_frame_rate(5)
   tab.click("Cleo")
@@ -72,7 +72,9 @@ test "a full shelter can't be chosen" {
   tab.click("Ada")
   tab.click("Reed")
   tab.click("Bo")
-  expect tab.is_disabled("Reed")
+  tab.click("Reed")
+  expect tab.is_visible("Who trades homes with Bo?")
+  expect tab.texts(css(".roster h3")) == ["Moss · 1 of 4", "Reed · 4 of 4"]
 }
 
 test "a fish is given away only after a yes, and the last two stay" {

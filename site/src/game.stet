@@ -6,6 +6,7 @@ import ./describe
 import ./fish { Fish, name_of }
 import ./hearing
 import ./layout { Piece }
+import ./offer { Offer }
 import ./point { Point }
 import ./refusal { Refusal }
 import ./tank { Tank }
@@ -28,6 +29,9 @@ pub var tank: Tank = @saved.value else new_tank()
 pub var chosen_id: Int? = none
 pub live chosen: Fish? = @tank.school.first_where(fish => @chosen_id == fish.id)
 
+// The swap that the keeper is being asked about.
+pub var offer: Offer? = none
+
 // The tank changes with every tick, and its layout seldom does. What follows this is redrawn less.
 pub live furniture = @tank.layout
 pub live jams = hearing.jams(@tank.school, @furniture)
@@ -35,7 +39,8 @@ pub live jams = hearing.jams(@tank.school, @furniture)
 fn new_tank() -> Tank { Tank(seed: Random.below(1_000_000_000)) }
 
 fn take_up_saved() {
-  if @saved.value is some(theirs) { @tank = theirs }
+  @tank = @saved.value else return
+  if edit @offer is some(open) { open.follow(@tank) }
 }
 
 task keep_time {
@@ -75,9 +80,21 @@ pub fn serve_dinner() { tend(it => it.serve_dinner()) }
 pub fn move(piece: Piece, place: Point) { tend(it => it.move(piece, place)) }
 pub fn hang_shelter() { tend(it => it.hang_shelter()) }
 pub fn hang_feeder() { tend(it => it.hang_feeder()) }
-pub fn rehome(id: Int, shelter: Int) { tend(it => it.rehome(id, shelter)) }
 pub fn pair(first: Int, second: Int) { tend(it => it.pair(first, second)) }
 pub fn part(id: Int) { tend(it => it.part(id)) }
+
+// If the shelter is full, this only asks who is to trade homes with the fish.
+pub fn rehome(id: Int, shelter: Int) {
+  @offer = Offer.of(@tank, id, shelter)
+  if @offer is none { tend(it => it.rehome(id, shelter)) }
+}
+
+pub fn swap_with(partner: Int) {
+  answered = @offer.take() else return
+  tend(it => answered.accept(partner, edit it))
+}
+
+pub fn cancel_swap() { @offer = none }
 
 pub action ask_to_give_away(id: Size) {
   skip if running

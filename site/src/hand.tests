@@ -91,7 +91,7 @@ test "a second finger neither steals a drag nor ends it" {
   expect households(tab) == ["Moss · 2 of 4", "Reed · 2 of 4"]
 }
 
-test "a fish that's led to a full shelter is refused, and the keeper is told why" {
+test "a fish that's led to a full shelter swaps with the resident that the keeper chooses" {
   var crowded = Tank()
   crowded.rehome(2, 1)
   crowded.pair(0, 1)
@@ -103,7 +103,9 @@ test "a fish that's led to a full shelter is refused, and the keeper is told why
   tab.store(:local, "tank", json.encode(crowded))
   tab.visit("/")
   drag(tab, (690.0, 340.0), (310.0, 370.0))
-  expect tab.is_visible("That shelter is full.")
+  expect tab.texts(css(".roster .name")) == ["Ada", "Bo", "Cleo", "Edie", "Dov"]
+  tab.click("Swap with Bo")
+  expect tab.texts(css(".roster .name")) == ["Ada", "Cleo", "Dov", "Edie", "Bo"]
   expect households(tab) == ["Moss · 4 of 4", "Reed · 1 of 4"]
 }
 

@@ -45,7 +45,8 @@ view Guide() {
     </dd>
     <dt>"Shelters"</dt>
     <dd>
-      "Each holds four fish. No signal can jam through its wall, so it also makes a screen. "
+      "Each holds four fish, and a fifth has to swap with one of them. No signal can jam through "
+      "its wall, so it also makes a screen. "
       "Drag shelters and feeders, or tab to one and use the arrow keys."
     </dd>
     <dt>"Pairs"</dt>

@@ -10,7 +10,7 @@ path { fill: none; stroke-linecap: round }
 .earshot { fill: none; stroke: #fff; stroke-opacity: 0.3; stroke-width: 1.5 }
 .lure { fill: #fff }
 .welcome { fill: #ffffff14; stroke: var(--peace); stroke-width: 3 }
-.welcome.full { stroke: var(--trouble) }
+.welcome.full { stroke: #f5d9a0; stroke-dasharray: 12 8 }
 
 text { font-size: 16px; font-weight: 600; text-anchor: middle; paint-order: stroke; stroke: #04121a; stroke-width: 5; stroke-linejoin: round }
 .beat { fill: var(--trouble) }
