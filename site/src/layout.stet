@@ -47,16 +47,16 @@ pub type Layout { pub readonly shelters: List<Point>, pub readonly feeders: List
 
 pub Layout is Json
 
-spec fn is_inside_glass(place: Point) -> Bool {
+fn is_inside_glass(place: Point) -> Bool {
   radius <= place.x <= width - radius and ceiling + radius <= place.y <= floor - radius
 }
 
 // The two distances are equal, but the prover can't tell that of floats.
-spec fn are_apart(one: Point, other: Point) -> Bool {
+fn are_apart(one: Point, other: Point) -> Bool {
   one.distance_to(other) >= 2.0 * radius or other.distance_to(one) >= 2.0 * radius
 }
 
-spec fn are_all_apart(places: [Point]) -> Bool {
+fn are_all_apart(places: [Point]) -> Bool {
   every i, one in places {
     every j, other in places { i == j or are_apart(one, other) }
   }
@@ -69,6 +69,18 @@ pub fn Layout.new() -> Layout {
     shelters: [Point { x: 310.0, y: 370.0 }, Point { x: 690.0, y: 340.0 }],
     feeders: [Point { x: 160.0, y: 160.0 }, Point { x: 850.0, y: 150.0 }],
   }
+}
+
+pub fn Layout.of(shelters: [Point], feeders: [Point]) -> Layout {
+  require 1 <= shelters.size <= shelter_names.size and 1 <= feeders.size <= feeder_names.size
+  require every place in shelters { is_inside_glass(place) }
+  require every place in feeders { is_inside_glass(place) }
+  require are_all_apart(shelters) and are_all_apart(feeders)
+  require every shelter in shelters {
+    every feeder in feeders { are_apart(shelter, feeder) }
+  }
+
+  Layout { shelters, feeders }
 }
 
 // The rules for how far a signal goes, which are kept apart from the code and its constants.

@@ -187,6 +187,26 @@ pub fn Tank.new(seed: Int = 0) -> Tank {
   Tank { school, layout, next_id: school.size, seed }
 }
 
+// A friend's tank, on the morning of its first day. It has no goals.
+pub fn Tank.stocked(school: [Fish], layout: Layout) -> Tank {
+  require school.size >= 2
+  require every fish in school {
+    fish.home < layout.shelters.size and fish.clear_ticks == 0 and fish.body.is_in_water()
+  }
+
+  require every later in 0..school.size {
+    every earlier in 0..later { school[earlier].id < school[later].id }
+  }
+
+  require every shelter in 0..layout.shelters.size {
+    school.count(fish => fish.home == shelter) <= berths
+  }
+
+  claim result.pairs.is_empty() and result.goal is none
+
+  Tank { school, layout, goal: none, next_id: school[school.size - 1].id + 1, seed: 0 }
+}
+
 pub fn Tank.fish(self, id: Int) -> read Fish? { @school.first_where(fish => fish.id == id) }
 
 pub fn Tank.residents(self, shelter: Int) -> List<Fish> {
