@@ -6,6 +6,7 @@ pub table Refusal | reason: Str {
   living_apart    | "A pair has to be two fish that share a shelter."
   too_young       | "A fry can't court until it has had a dinner."
   last_two        | "The tank needs its last two fish."
+  not_at_home     | "That can't be done on a call."
   none_to_hang    | "There are none left to hang."
   no_water        | "There's no gap for it. Move the others closer together first."
 }
