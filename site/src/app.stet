@@ -4,6 +4,8 @@ import widgets/dialog
 import widgets/toasts
 import widgets/tooltips
 import ./aquarium { Aquarium }
+import ./briefing { Briefing, Thanks }
+import ./call_list { CallList }
 import ./card { Card }
 import ./game
 import ./hand
@@ -27,21 +29,28 @@ view Page() {
       </hgroup>
       <Timetable/>
       <sound.SoundControls/>
+      <CallList/>
       <Help/>
-      <button
-        class="ghost icon"
-        aria-label="New tank"
-        data-tip="New tank"
-        on.click={game.ask_to_start_over()}
-      >
-        <Icon name={icons.rotate_ccw}/>
-      </button>
+      if game.call is none {
+        <button
+          class="ghost icon"
+          aria-label="New tank"
+          data-tip="New tank"
+          on.click={game.ask_to_start_over()}
+        >
+          <Icon name={icons.rotate_ccw}/>
+        </button>
+      }
     </header>
     <main>
       <div class="tending">
-        <Progress/>
-        <div class="stage"><Aquarium/><Spares/><sound.Invitation/></div>
-        if game.is_save_unreadable {
+        if game.call is some(call) { <Briefing call={call}/> } else { <Progress/> }
+        <div class="stage">
+          <Aquarium/>
+          if game.call is some(call) { <Thanks call={call}/> } else { <Spares/> }
+          <sound.Invitation/>
+        </div>
+        if game.is_save_unreadable and game.call is none {
           <p class="alert warning unreadable" role="alert">
             "Your saved tank can't be read, and reloading may help. Any change that you make to this "
             "tank will replace it."

@@ -1,6 +1,5 @@
 import ./calendar { day_ticks }
 import ./layout { Piece }
-import ./seating { diners_at, squeeze }
 
 pub type Change =
   | rehome(fish: Size, shelter: Int)

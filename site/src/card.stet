@@ -16,20 +16,24 @@ pub view Card() {
       <Portrait fish={fish}/>
       <div class="care">
         <Homes fish={fish}/>
-        <Mates fish={fish}/>
-        <p class="muted prospects">{describe.prospects(fish, game.tank)}</p>
+        if game.call is none {
+          <Mates fish={fish}/>
+          <p class="muted prospects">{describe.prospects(fish, game.tank)}</p>
+        }
       </div>
       <div class="extras">
         <button class="small" aria-pressed={ear.is_following} on.click={ear.toggle_following()}>
           <Icon name={icons.ear}/>"Listen close"
         </button>
-        <button
-          class="ghost small"
-          disabled={game.tank.school.size <= 2}
-          on.click={game.ask_to_give_away(fish.id)}
-        >
-          "Give away…"
-        </button>
+        if game.call is none {
+          <button
+            class="ghost small"
+            disabled={game.tank.school.size <= 2}
+            on.click={game.ask_to_give_away(fish.id)}
+          >
+            "Give away…"
+          </button>
+        }
       </div>
       <button class="ghost icon small close" aria-label="Close" on.click={game.choose(none)}>
         <Icon name={icons.x}/>
@@ -45,7 +49,7 @@ view Hints() {
     <li>
       <Icon name={icons.fish}/>
       <b>"Meet a fish"</b>
-      "Click one to pair it up, or drag it to another shelter."
+      "Click one to {if game.call is none { "pair it up" } else { "listen close" }}, or drag it to another shelter."
     </li>
     <li>
       <Icon name={icons.move}/>

@@ -3,6 +3,7 @@ import ./chord { in_hertz, letter_of }
 import ./courtship { mate_of }
 import ./fish { Fish, name_of }
 import ./range { forecast }
+import ./score { Score }
 import ./tank { Night, Tank, berths }
 import ./voice { Signal }
 import ./words { listed }
@@ -103,4 +104,15 @@ pub fn success(tank: Tank) -> Text {
   } else {
     "Goal met. Every fish found its dinner."
   }
+}
+
+pub fn solution(score: Score, par: Int) -> Text {
+  way = if score.is_by_ear { "by ear" } else { "with the water cleared" }
+  margin = if score.changes == par {
+    "at par"
+  } else {
+    "{(score.changes - par).abs()} {if score.changes > par { "over" } else { "under" }} par"
+  }
+
+  "Solved {way} in {score.changes.with_noun("change", "changes")}, {margin}."
 }

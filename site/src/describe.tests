@@ -25,6 +25,15 @@ test "a night's report names the hungry and the hatched" {
   expect night(report) == "Night 7: Ada and Cleo went hungry. Finn and Gus hatched."
 }
 
+test "a solution is set against par" {
+  expect solution(Score { is_by_ear: true, changes: 1 }, par: 1)
+    == "Solved by ear in 1 change, at par."
+  expect solution(Score { is_by_ear: true, changes: 2 }, par: 3)
+    == "Solved by ear in 2 changes, 1 under par."
+  expect solution(Score { is_by_ear: false, changes: 6 }, par: 4)
+    == "Solved with the water cleared in 6 changes, 2 over par."
+}
+
 test "each goal's praise says what was earned" {
   set_time_limit(120s)
   expect success(played(2, until: :choir)) == "Goal met. You have a new shelter to hang."

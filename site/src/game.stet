@@ -2,6 +2,7 @@
 import storage
 import widgets/dialog
 import widgets/toasts
+import ./calls { Call }
 import ./describe
 import ./fish { Fish, name_of }
 import ./hearing
@@ -9,6 +10,7 @@ import ./layout { Piece }
 import ./offer { Offer }
 import ./point { Point }
 import ./refusal { Refusal }
+import ./rounds { Rounds }
 import ./tank { Tank }
 import ./voice { ticks_a_second }
 
@@ -23,7 +25,16 @@ live saved = storage.slot<Tank?>("tank", none, on.outside_change: take_up_saved(
 // Such a save may be a later release's, so it's left alone until the keeper changes this tank.
 pub live is_save_unreadable = @saved.is_unreadable
 
-pub var tank: Tank = @saved.value else new_tank()
+var rounds = Rounds(@saved.value else new_tank())
+pub live tank: Tank = @rounds.on_show()
+
+// These are none at home.
+pub live call = @rounds.visit?.call
+pub live changes = @rounds.visit?.changes
+pub live score = @rounds.visit?.score
+
+// This changes whenever the keeper goes out, starts a call again or comes home.
+pub var trip = 0
 
 // The fish that the keeper is looking at.
 pub var chosen_id: Int? = none
@@ -39,8 +50,8 @@ pub live jams = hearing.jams(@tank.school, @furniture)
 fn new_tank() -> Tank { Tank(seed: Random.below(1_000_000_000)) }
 
 fn take_up_saved() {
-  @tank = @saved.value else return
-  if edit @offer is some(open) { open.follow(@tank) }
+  @rounds.take_up(@saved.value else return)
+  if edit @offer is some(open) { open.follow(@rounds.on_show()) }
 }
 
 task keep_time {
@@ -59,29 +70,42 @@ task keep_time {
 }
 
 fn tick() {
-  goal = copy @tank.goal
-  @tank.tick()
-  if @tank.calendar.is_dawn() and not @is_save_unreadable { save() }
-  if @tank.goal != goal {
-    toasts.show(describe.success(@tank), kind: :success, duration: 9s)
+  goal = copy @rounds.home.goal
+  @rounds.tick()
+  if @rounds.home.calendar.is_dawn() and not @is_save_unreadable { save() }
+  if @rounds.home.goal != goal {
+    toasts.show(describe.success(@rounds.home), kind: :success, duration: 9s)
   }
 }
 
-fn save() { @saved.set(@tank) }
+// On a call, even saving home as it stands could undo another tab's work.
+fn save() {
+  if @rounds.visit is none { @saved.set(@rounds.home) }
+}
 
 // Makes one of the keeper's changes and saves it, or says why it can't be made.
-fn tend(change: fn(edit Tank) fails Refusal) {
-  change(edit @tank) catch refusal { return toasts.show(refusal.reason, kind: :warning) }
+fn tend(change: fn(edit Rounds) fails Refusal) {
+  change(edit @rounds) catch refusal { return toasts.show(refusal.reason, kind: :warning) }
   save()
+}
+
+fn tend_home(change: fn(edit Tank) fails Refusal) { tend(it => it.at_home(change)) }
+
+// Starts a call afresh, or with none, goes home.
+pub fn go_to(wanted: Call?) {
+  @rounds.go_to(wanted)
+  @trip += 1
+  @chosen_id = none
+  @offer = none
 }
 
 pub fn choose(id: Int?) { @chosen_id = id }
 pub fn serve_dinner() { tend(it => it.serve_dinner()) }
 pub fn move(piece: Piece, place: Point) { tend(it => it.move(piece, place)) }
-pub fn hang_shelter() { tend(it => it.hang_shelter()) }
-pub fn hang_feeder() { tend(it => it.hang_feeder()) }
-pub fn pair(first: Int, second: Int) { tend(it => it.pair(first, second)) }
-pub fn part(id: Int) { tend(it => it.part(id)) }
+pub fn hang_shelter() { tend_home(it => it.hang_shelter()) }
+pub fn hang_feeder() { tend_home(it => it.hang_feeder()) }
+pub fn pair(first: Int, second: Int) { tend_home(it => it.pair(first, second)) }
+pub fn part(id: Int) { tend_home(it => it.part(id)) }
 
 // If the shelter is full, this only asks who is to trade homes with the fish.
 pub fn rehome(id: Int, shelter: Int) {
@@ -91,7 +115,7 @@ pub fn rehome(id: Int, shelter: Int) {
 
 pub fn swap_with(partner: Int) {
   answered = @offer.take() else return
-  tend(it => answered.accept(partner, edit it))
+  tend(it => it.swap(answered, partner))
 }
 
 pub fn cancel_swap() { @offer = none }
@@ -102,7 +126,7 @@ pub action ask_to_give_away(id: Size) {
   question = "Give {name_of(id)} away?"
   detail = "It goes to a friend's tank, and won't come back."
   if await dialog.confirm(question, detail, accept: "Give away", is_destructive: true) {
-    tend(it => it.give_away(id))
+    tend_home(it => it.give_away(id))
   }
 }
 
@@ -111,8 +135,7 @@ pub action ask_to_start_over() {
 
   detail = "Your fish and your goals will be lost."
   if await dialog.confirm("Start a new tank?", detail, accept: "Start over", is_destructive: true) {
-    @tank = new_tank()
+    tend_home((edit home) => home = new_tank())
     @chosen_id = none
-    save()
   }
 }

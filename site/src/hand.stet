@@ -29,6 +29,9 @@ pub fn press(event: PointerEvent) {
 pub fn move(event: PointerEvent) {
   if edit @grip is some(held) and held.pointer == event.id {
     held.move_to(place_of(event))
+
+    // On a call, a shaky click would cost a change.
+    if game.call is not none and not held.is_dragging { return }
     if held.held is :piece(piece, offset) { game.move(piece, held.place - offset) }
   }
 }
@@ -54,6 +57,13 @@ task let_go_when_away {
     await Window.wait_for(["blur"])
     let_go()
   }
+}
+
+// What was held in one tank mustn't be moved in the next.
+task let_go_on_leaving {
+  restart on game.trip
+
+  let_go()
 }
 
 pub fn nudge(piece: Piece, event: KeyEvent) {

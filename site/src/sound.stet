@@ -3,11 +3,13 @@ import icons { Icon }
 import storage
 import widgets/toasts
 import ./ear
+import ./game
 import ./speaker { Speaker }
 
 var speaker: Speaker? = none
 var is_on = false
 var volume = 70
+var trip_heard = 0
 
 // Tabs share one tank, so two that were on would play each fish twice. A tab that's turned on
 // changes this number, which turns the others off.
@@ -38,9 +40,14 @@ action wake() {
 }
 
 task follow_tank {
-  restart on ear.tones, @has_been_on
+  restart on ear.tones, game.trip, @has_been_on
 
-  if edit @speaker is some(open) { open.play(ear.tones) }
+  if edit @speaker is some(open) {
+    // Two tanks can use one id, and a tone mustn't slide from one tank's fish to the other's.
+    if @trip_heard != game.trip { open.play([]) }
+    @trip_heard = game.trip
+    open.play(ear.tones)
+  }
 }
 
 // Turning the sound off only silences the tones. If it stopped them, a quick off and on would give

@@ -1,0 +1,29 @@
+.briefing { display: flex; gap: 2px 20px; min-height: 46px; padding: 0 4px; font-size: 0.85rem }
+p { margin: 0 }
+b { margin-inline-end: 10px; font: 500 1.2rem var(--font-heading); color: #f1dcb4 }
+.story { flex: 1 }
+.tally { white-space: nowrap }
+.leaving { display: grid; justify-items: end; align-content: space-between }
+.row { --gap: 2px; margin-top: -4px }
+
+.thanks { position: absolute; inset: auto 8px 8px; display: flex; justify-content: center; pointer-events: none }
+
+.thanks div {
+  display: flex;
+  align-items: center;
+  gap: 14px;
+  padding: 6px 12px;
+  border: 1px solid var(--peace);
+  border-radius: 12px;
+  background: #07181de6;
+  pointer-events: auto;
+}
+
+.solution { font: 1.1rem var(--font-heading); color: var(--peace) }
+
+@media (max-width: 900px) {
+  .briefing { flex-direction: column }
+  .leaving { display: flex; flex-wrap: wrap; align-items: center; justify-content: space-between }
+  .row { margin: 0 }
+  .solution { font-size: 0.9rem }
+}
