@@ -22,7 +22,9 @@
 
 body { background: radial-gradient(120% 80% at 35% 0, #0e2630, #050d12 70%) #050d12; min-height: 100dvh }
 
-/* Whatever has a pitch sets --hue from it, so two fish on one note have one color. */
+/* Whatever has a pitch sets --hue from it, so two fish on one note have one color. In murky water
+   nothing does, and every fish is the color of lamplight. */
+:root { --tone: #ffe2a3 }
 .pitched { --tone: oklch(82% 0.15 var(--hue)) }
 
 h2 { font-family: var(--font-heading) }

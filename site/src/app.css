@@ -39,6 +39,7 @@ aside {
   height: 0;
   min-height: 100%;
   overflow: hidden;
+  outline: none;
   border: 1px solid var(--border);
   border-radius: 14px;
   background: var(--panel);

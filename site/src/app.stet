@@ -4,7 +4,7 @@ import widgets/dialog
 import widgets/toasts
 import widgets/tooltips
 import ./aquarium { Aquarium }
-import ./briefing { Briefing, Thanks }
+import ./briefing { Briefing, Murk, Thanks }
 import ./call_list { CallList }
 import ./card { Card }
 import ./game
@@ -58,7 +58,10 @@ view Page() {
         }
         <Card/>
       </div>
-      <aside><Scope/><Roster/></aside>
+      <aside tabindex="-1">
+        if game.is_murky { <Murk/> } else { <Scope/> }
+        <Roster/>
+      </aside>
     </main>
     <SwapDialog/>
     <dialog.ConfirmDialog/>

@@ -22,7 +22,7 @@ pub view Aquarium() {
     on.pointerup={hand.release(event)}
     on.pointercancel={hand.cancel(event)}
   >
-    <scenery.Backdrop is_night={@is_night}/>
+    <scenery.Backdrop is_night={@is_night} is_murky={game.is_murky}/>
     <marks.Trails/>
     for index, place in game.furniture.shelters key index {
       <Hanging piece={:shelter(index)} place={place}>
@@ -34,12 +34,17 @@ pub view Aquarium() {
         <Feeder index={index} place={place} is_serving={@is_night}/>
       </Hanging>
     }
-    if game.chosen is some(fish) { <marks.Senses fish={fish}/> }
+    if not game.is_murky and game.chosen is some(fish) { <marks.Senses fish={fish}/> }
     for fish in game.tank.school {
       is_courting = game.tank.pairs.any(pair => pair.has(fish.id))
-      <FishPicture fish={fish} seconds={@seconds} is_courting={is_courting}/>
+      <FishPicture
+        fish={fish}
+        seconds={@seconds}
+        is_courting={is_courting}
+        is_murky={game.is_murky}
+      />
     }
-    <marks.Throbs/>
+    if not game.is_murky { <marks.Throbs/> }
     if game.chosen is some(fish) { <marks.NameTag fish={fish}/> }
     for index, place in game.furniture.feeders key index {
       <FeederName index={index} place={place}/>

@@ -6,6 +6,19 @@ b { margin-inline-end: 10px; font: 500 1.2rem var(--font-heading); color: #f1dcb
 .leaving { display: grid; justify-items: end; align-content: space-between }
 .row { --gap: 2px; margin-top: -4px }
 
+.murk {
+  flex: none;
+  display: grid;
+  justify-items: start;
+  gap: 8px;
+  padding: 10px 16px 14px;
+  background: linear-gradient(#2b3d1f, #12241c);
+  font-size: 0.85rem;
+}
+
+h2 { display: flex; align-items: center; gap: 8px; margin: 0; font-size: 1.25rem; font-weight: 500; color: var(--tone) }
+.murk p { color: #c9d6bd }
+
 .thanks { position: absolute; inset: auto 8px 8px; display: flex; justify-content: center; pointer-events: none }
 
 .thanks div {

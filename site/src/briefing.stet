@@ -27,9 +27,25 @@ pub view Briefing(call: Call) {
         </button>
       </div>
       <p class="news muted" role="status">
-        if @last_night is some(night) { {describe.night(night)} }
+        if @last_night is some(night) {
+          {if game.is_murky { describe.murky_night(night) } else { describe.night(night) }}
+        }
       </p>
     </div>
+  </section>
+}
+
+// This takes the place of the waveform until the water is cleared.
+pub view Murk() {
+  <section class="murk" aria-label="Murky water">
+    <h2><Icon name={icons.ear}/>"Murky water"</h2>
+    <p>
+      "Your ears will have to do. Press on open water, or choose a fish and listen close. "
+      "Clearing the water shows everything, but then this try isn't by ear."
+    </p>
+    <button class="small" on.click={game.clear_water()}>
+      <Icon name={icons.sparkles}/>"Clear the water"
+    </button>
   </section>
 }
 

@@ -50,6 +50,7 @@ test "a call has its own tank, with no goals, pairing, giving away or hanging" {
   expect tab.is_visible("Call 1 · Marta's kitchen") and tally(tab) == "0 changes · Par 1"
   expect tab.texts(css(".roster .name")) == ["Edie", "Finn", "Gus", "Hana"]
   tab.click("Edie")
+  tab.click("Clear the water")
   expect not at_home.any(label => tab.is_visible(label)) and tab.count(css(".spares")) == 0
 }
 

@@ -8,12 +8,12 @@ import ./ear
 import ./fish { Fish }
 import ./game
 import ./hearing { signals_at }
-import ./layout { shelter_names }
+import ./layout { feeder_names, shelter_names }
 
 pub view Card() {
   <section id="card" class="fish-card" aria-label="Chosen fish" tabindex="-1">
     if game.chosen is some(fish) {
-      <Portrait fish={fish}/>
+      if game.is_murky { <Silhouette fish={fish}/> } else { <Portrait fish={fish}/> }
       <div class="care">
         <Homes fish={fish}/>
         if game.call is none {
@@ -62,6 +62,14 @@ view Hints() {
       "Press on open water, and move about to find a throb."
     </li>
   </ul>
+}
+
+view Silhouette(fish: Fish) {
+  <div class="portrait">
+    <h2>{fish.name()}</h2>
+    <p>"Eats at the {feeder_names[game.furniture.feeder_for(fish.home)]} feeder."</p>
+    <p class="muted">"The water hides the rest. Listen close to pick out its hum."</p>
+  </div>
 }
 
 view Portrait(fish: Fish) {

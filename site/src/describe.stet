@@ -85,6 +85,11 @@ pub fn night(report: Night) -> Text {
     + (if hatched.is_empty() { "" } else { " {briefly(hatched)} hatched." })
 }
 
+pub fn murky_night(report: Night) -> Text {
+  if report.hungry.is_empty() { return night(report) }
+  "Night {report.number}: {report.hungry.size} fish went hungry."
+}
+
 // What to say on the morning after a goal is met.
 pub fn success(tank: Tank) -> Text {
   if tank.goal is none {

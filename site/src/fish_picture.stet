@@ -8,10 +8,11 @@ const outline =
 
 const heart = "M 0 -4 c -10 -7 -5 -14 0 -9 c 5 -5 10 2 0 9 Z"
 
-pub view FishPicture(fish: Fish, seconds: F64, is_courting: Bool) {
+pub view FishPicture(fish: Fish, seconds: F64, is_courting: Bool, is_murky: Bool) {
   <g
-    class="fish pitched"
-    style.--hue={hue_of(fish.voice.sounding())}
+    class="fish"
+    class.pitched={not is_murky}
+    style.--hue={if is_murky { none } else { hue_of(fish.voice.sounding()) }}
     transform="translate({fish.body.place.x.to_fixed(1)} {fish.body.place.y.to_fixed(1)})"
   >
     <title>{fish.name()}</title>

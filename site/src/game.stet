@@ -33,6 +33,9 @@ pub live call = @rounds.visit?.call
 pub live changes = @rounds.visit?.changes
 pub live score = @rounds.visit?.score
 
+// Murky water hides all that tells a pitch, a range, a jam or who went hungry.
+pub live is_murky = @rounds.visit is some(visit) and not visit.is_cleared
+
 // This changes whenever the keeper goes out, starts a call again or comes home.
 pub var trip = 0
 
@@ -99,6 +102,7 @@ pub fn go_to(wanted: Call?) {
   @offer = none
 }
 
+pub fn clear_water() { @rounds.clear_water() }
 pub fn choose(id: Int?) { @chosen_id = id }
 pub fn serve_dinner() { tend(it => it.serve_dinner()) }
 pub fn move(piece: Piece, place: Point) { tend(it => it.move(piece, place)) }

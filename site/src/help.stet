@@ -58,5 +58,10 @@ view Guide() {
     <dd>
       "Press on open water and move about, to find a throb by ear. Headphones help with the low notes."
     </dd>
+    <dt>"House calls"</dt>
+    <dd>
+      "A friend's water is murky, so listen for what's wrong. Moving a fish, a swap and moving a "
+      "piece are one change each. The call is solved at the first dawn when all have eaten."
+    </dd>
   </dl>
 }

@@ -21,7 +21,7 @@ pub view Trails() {
   }
   for feeder, place in @feeders key feeder {
     for other in 0..feeder {
-      if seating.overhears(feeder, other, game.furniture) {
+      if not game.is_murky and seating.overhears(feeder, other, game.furniture) {
         <path class="trail overheard" d={between(place, @feeders[other])}/>
       }
     }

@@ -26,6 +26,8 @@ h3, .unused, .reading { color: var(--muted-foreground) }
 .courting { color: #ffb3d1 }
 
 .name, .name span { display: flex; align-items: center; gap: 4px; white-space: nowrap }
+.names { display: flex; flex-wrap: wrap; gap: 5px; margin: 4px 6px 8px }
+.names [aria-pressed="true"] { background: var(--primary); color: var(--primary-foreground) }
 .reading { text-align: end; font-variant-numeric: tabular-nums }
 .track { position: relative; height: 20px }
 button .track { background: linear-gradient(var(--border) 0 0) center / 100% 1px no-repeat }

@@ -1,4 +1,4 @@
-// Every fish's range and pitch, grouped by where it eats.
+// Every fish's range and pitch, grouped by where it eats. In murky water it has only their names.
 import icons { Icon }
 import ./chord { in_hertz, letter_of, pitch_of, top_note }
 import ./color { height_in_chord, hue_of }
@@ -10,23 +10,27 @@ import ./tank { berths }
 
 pub view Roster() {
   <section class="roster" aria-label="Who eats where">
-    <div class="line scale" aria-hidden="true">
-      <span></span>
-      <span class="track">
-        for note in 0..=top_note {
-          <b
-            class="pitched"
-            style.--hue={hue_of(pitch_of(note))}
-            style.left="{percent(pitch_of(note))}%"
-          >
-            {letter_of(note)}
-          </b>
-        }
-      </span>
-      <span class="reading">"Hz"</span>
-    </div>
+    if not game.is_murky { <Scale/> }
     for feeder in 0..game.furniture.feeders.size { <Sitting feeder={feeder}/> }
   </section>
+}
+
+view Scale() {
+  <div class="line scale" aria-hidden="true">
+    <span></span>
+    <span class="track">
+      for note in 0..=top_note {
+        <b
+          class="pitched"
+          style.--hue={hue_of(pitch_of(note))}
+          style.left="{percent(pitch_of(note))}%"
+        >
+          {letter_of(note)}
+        </b>
+      }
+    </span>
+    <span class="reading">"Hz"</span>
+  </div>
 }
 
 fn percent(pitch: Int) -> F64 { (100.0 * height_in_chord(pitch)).round_to(1) }
@@ -34,16 +38,10 @@ fn percent(pitch: Int) -> F64 { (100.0 * height_in_chord(pitch)).round_to(1) }
 // The shelters whose fish eat at one feeder.
 view Sitting(feeder: Int) {
   live shelters = seating.shelters_at(feeder, game.furniture)
-  live squeeze = seating.squeeze(seating.diners_at(feeder, game.tank.school, game.furniture))
 
   <div class="sitting">
     <h2>{Piece.feeder(feeder).title()}</h2>
-    if @squeeze is some(squeeze) { <p class="caution">{squeeze.describe()}</p> }
-    for other in 0..game.furniture.feeders.size {
-      if seating.overhears(feeder, other, game.furniture) {
-        <p class="caution">"Fish here can jam those at {feeder_names[other]}."</p>
-      }
-    }
+    if not game.is_murky { <Cautions feeder={feeder}/> }
     if @shelters.is_empty() {
       <p class="unused">"No shelter is nearest to this feeder."</p>
     }
@@ -51,11 +49,32 @@ view Sitting(feeder: Int) {
   </div>
 }
 
+view Cautions(feeder: Int) {
+  live squeeze = seating.squeeze(seating.diners_at(feeder, game.tank.school, game.furniture))
+
+  if @squeeze is some(squeeze) { <p class="caution">{squeeze.describe()}</p> }
+  for other in 0..game.furniture.feeders.size {
+    if seating.overhears(feeder, other, game.furniture) {
+      <p class="caution">"Fish here can jam those at {feeder_names[other]}."</p>
+    }
+  }
+}
+
 view Household(shelter: Int) {
   live residents = game.tank.residents(shelter)
 
   <h3>"{shelter_names[shelter]} · {@residents.size} of {berths}"</h3>
-  for fish in @residents { <Row fish={fish}/> }
+  if game.is_murky {
+    <div class="names">
+      for fish in @residents {
+        <button class="small name" aria-pressed={game.chosen_id == fish.id} on.click={toggle(fish.id)}>
+          {fish.name()}
+        </button>
+      }
+    </div>
+  } else {
+    for fish in @residents { <Row fish={fish}/> }
+  }
 }
 
 // On a small screen the card may be out of sight, so choosing a fish scrolls to it.

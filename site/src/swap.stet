@@ -19,7 +19,7 @@ pub view SwapDialog() {
         for resident in offer.residents {
           <button aria-label="Swap with {resident.name()}" on.click={game.swap_with(resident.id)}>
             {resident.name()}
-            <small>{resident.voice.range.label()}</small>
+            if not game.is_murky { <small>{resident.voice.range.label()}</small> }
             if mate_of(resident.id, game.tank.pairs) is some(mate) {
               <small class="mate"><Icon name={icons.heart}/>{name_of(mate)}</small>
             }
