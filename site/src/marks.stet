@@ -55,7 +55,7 @@ pub view Senses(fish: Fish) {
 pub view Throbs() {
   var is_phone = false
 
-  // These fit "11.9 Hz" and a feeder's name, at the two sizes that marks.css gives them.
+  // These fit "11.9 Hz" and a name, at the two sizes that marks.css gives them.
   live room = if @is_phone {
     Room { width: 124, height: 38 }
   } else {
@@ -63,6 +63,7 @@ pub view Throbs() {
   }
 
   live names = game.furniture.feeders.map(feeder => Spot.at(name_place(feeder)))
+    + (if game.chosen is some(fish) { [Spot.at(tag_place(fish))] } else { [] })
   live spots = spread(game.jams.map(jam => spot_above(jam)), @names, @room)
 
   task follow_window {
@@ -96,8 +97,10 @@ view Rings(jam: Jam) {
   </g>
 }
 
+fn tag_place(fish: Fish) -> Point { fish.body.place + Point { y: 5.0 } }
+
 pub view NameTag(fish: Fish) {
-  <text class="name-tag" x={fish.body.place.x} y={fish.body.place.y + 5.0}>{fish.name()}</text>
+  <text class="name-tag" x={tag_place(fish).x} y={tag_place(fish).y}>{fish.name()}</text>
 }
 
 // A fish isn't lifted out of the water. It's shown the way, and swims there when it's let go.

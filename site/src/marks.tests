@@ -16,14 +16,17 @@ fn crowded_tank() -> Tank {
   tank
 }
 
-test "every throb has a label, which covers no other and no feeder's name" {
+test "every throb has a label, which covers no other and no name" {
   tab = open_blank_tab()
   tab.store(:local, "tank", json.encode(crowded_tank()))
   tab.visit("/")
+  tab.click("Cleo")
   for width in [1280, 601, 360] {
     tab.resize(width, 800)
     expect tab.count(css(".beat")) == tab.count(css(".throb")) and tab.count(css(".beat")) >= 5
     boxes = tab.bounding_boxes(css(".beat, .tag.over"))
     for at, box in boxes { expect not boxes[..at].any(other => other.overlaps(box)) }
+    name_tag = tab.bounding_box(css(".name-tag"))
+    expect not tab.bounding_boxes(css(".beat")).any(box => box.overlaps(name_tag))
   }
 }
