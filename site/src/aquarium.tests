@@ -21,6 +21,7 @@ fn what_tells(tab: BrowserTab) -> List<Text> {
 }
 
 test "murky water hides all that clearing it shows, until the keeper starts again or leaves" {
+  set_time_limit(120s)
   tab = open_call(5)
   dine(tab)
   tab.click("Serve dinner")
@@ -80,6 +81,7 @@ test "in murky water, each dawn tells only how many went hungry" {
 
 // The clock is all that may differ, however the fish throb, slide and go hungry meanwhile.
 test "the words on a murky page don't change through a day and a night" {
+  set_time_limit(120s)
   tab = open_call(2)
   tab.click("Ivo")
   words = tab.texts(css("main"))

@@ -40,3 +40,9 @@ h2 { display: flex; align-items: center; gap: 8px; margin: 0; font-size: 1.25rem
   .row { margin: 0 }
   .solution { font-size: 0.9rem }
 }
+
+/* Each has a line of its own, so that the tank doesn't jump under a finger as they change. */
+@media (max-width: 600px) {
+  .tally { display: block }
+  .news { flex-basis: 100%; min-height: 1lh }
+}

@@ -1,5 +1,6 @@
 import json
 import test_tabs { BrowserTab, css, open_blank_tab, open_tab, role, wait }
+import ./records { after_solving }
 import ./tank { Tank }
 
 with test_tabs
@@ -32,7 +33,9 @@ pub fn drag(tab: BrowserTab, from: (F64, F64), to: (F64, F64)) {
 }
 
 pub fn open_call(number: Int) -> BrowserTab {
-  tab = open_tab("/")
+  tab = open_blank_tab()
+  tab.store(:local, "calls", json.encode(after_solving(number - 1)))
+  tab.visit("/")
   tab.set_frame_rate(4)
   start_call(tab, number)
   tab

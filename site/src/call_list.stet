@@ -16,12 +16,20 @@ pub view CallList() {
       <p class="muted">
         "Put each one right by ear, in as few changes as you can. Your own fish will wait."
       </p>
+      if game.are_records_unreadable {
+        <p class="alert warning">
+          "Your records can't be read, and reloading may help. Solving a call will replace them."
+        </p>
+      }
       <ol>
         for call in Call.all {
-          <Entry call={call} on.start={
-            @is_open = false
-            game.go_to(call)
-          }/>
+          <Entry
+            call={call}
+            on.start={
+              @is_open = false
+              game.go_to(call)
+            }
+          />
         }
       </ol>
       <footer><button on.click={@is_open = false}>"Back to the tank"</button></footer>
@@ -30,12 +38,32 @@ pub view CallList() {
 }
 
 view Entry(call: Call, on.start) {
-  <li>
+  live best = game.records.best(call)
+  live is_open = game.records.is_open(call)
+
+  <li class.solved={@best is not none} class.locked={not @is_open}>
     <span class="seal">{call.number()}</span>
     <div class="about">
-      <h3>{call.title} <small>"{call.fish_count()} fish · Par {call.par}"</small></h3>
+      <h3>"{call.title} " <small>"{call.fish_count()} fish · Par {call.par}"</small></h3>
       <p class="muted">{calls.story(call)}</p>
     </div>
-    <button class="small" aria-label="Start call {call.number()}" on.click={on.start()}>"Start"</button>
+    <p class="best" class.by-ear={@best?.is_by_ear == true}>
+      if @best is some(score) {
+        {score.label()}
+      } else if @is_open {
+        "Not solved yet"
+      } else {
+        "Opens after call {call.number() - 1}"
+      }
+    </p>
+    <button
+      class="small"
+      class.primary={@is_open and @best is none}
+      aria-label="Start call {call.number()}"
+      disabled={not @is_open}
+      on.click={on.start()}
+    >
+      "Start"
+    </button>
   </li>
 }

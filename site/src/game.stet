@@ -9,8 +9,10 @@ import ./hearing
 import ./layout { Piece }
 import ./offer { Offer }
 import ./point { Point }
+import ./records { Records }
 import ./refusal { Refusal }
 import ./rounds { Rounds }
+import ./score { Score }
 import ./tank { Tank }
 import ./voice { ticks_a_second }
 
@@ -24,6 +26,11 @@ live saved = storage.slot<Tank?>("tank", none, on.outside_change: take_up_saved(
 
 // Such a save may be a later release's, so it's left alone until the keeper changes this tank.
 pub live is_save_unreadable = @saved.is_unreadable
+
+// These are saved apart from the tank, so that they outlast it.
+live saved_records = storage.slot("calls", Records())
+pub live records = @saved_records.value
+pub live are_records_unreadable = @saved_records.is_unreadable
 
 var rounds = Rounds(@saved.value else new_tank())
 pub live tank: Tank = @rounds.on_show()
@@ -74,11 +81,21 @@ task keep_time {
 
 fn tick() {
   goal = copy @rounds.home.goal
+  was_solved = @rounds.visit?.score is not none
   @rounds.tick()
+  if not was_solved and @rounds.visit is some(visit) and visit.score is some(score) {
+    enter_record(visit.call, score)
+  }
+
   if @rounds.home.calendar.is_dawn() and not @is_save_unreadable { save() }
   if @rounds.home.goal != goal {
     toasts.show(describe.success(@rounds.home), kind: :success, duration: 9s)
   }
+}
+
+// This starts from the newest save, where another tab may have put a better result.
+fn enter_record(solved: Call, result: Score) {
+  @saved_records.change(it => it.enter(solved, result))
 }
 
 // On a call, even saving home as it stands could undo another tab's work.
