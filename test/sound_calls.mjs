@@ -1,0 +1,91 @@
+#!/usr/bin/env node
+// Listens as the keeper goes out on calls and comes home.
+import assert from "node:assert/strict";
+import { readFileSync } from "node:fs";
+import { withPage } from "./support/chromium.mjs";
+import { expectTones, prepare } from "./support/tap.mjs";
+
+const fullTank = readFileSync("site/src/samples/full_tank.json", "utf8");
+
+// This runs in the page. It numbers the oscillators, and gives where each was last sent.
+function watch() {
+  const setTarget = AudioParam.prototype.setTargetAtTime;
+  AudioParam.prototype.setTargetAtTime = function (aim, ...rest) {
+    this.aim = aim;
+    return setTarget.call(this, aim, ...rest);
+  };
+
+  let count = 0;
+  window.tones = () => [...oscillators].map(wave => ({
+    number: wave.number ??= count++,
+    hertz: wave.frequency.aim ?? wave.frequency.value,
+    level: wave.level.gain.aim,
+  }));
+}
+
+await withPage(`() => [${prepare}, ${watch}].forEach(step => step())`, async run => {
+  const tones = () => run("tones()");
+
+  // No time passes in the tank for these.
+  async function press(...labels) {
+    for (const label of labels) await run(`press(${JSON.stringify(label)}, 0)`);
+  }
+
+  // Every tone fades out where it was, and the next tank's fish get tones of their own.
+  async function travel(labels, fishCount) {
+    const before = await tones();
+    await press(...labels);
+    for (const tone of await tones()) {
+      const was = before.find(other => other.number === tone.number);
+      if (was) assert.deepEqual(tone, { ...was, level: 0 });
+    }
+
+    const recording = await run("record()");
+    assert.equal(recording.oscillators, fishCount);
+    return recording;
+  }
+
+  async function dine() {
+    await press("Serve dinner");
+    await run("advance(21 * 60, 12)");
+  }
+
+  await press("Listen to the tank");
+  await run("advance(10 * 60, 12)");
+  const founders = (await tones()).map(tone => tone.hertz);
+  expectTones(await run("record()"), founders);
+
+  // A second into call 1, Edie and Gus have leaned to either side of E.
+  await travel(["House calls", "Start call 1"], 4);
+  await run("advance(60)");
+  expectTones(await run("record()"), [333, 396.06, 327, 264.03]);
+
+  await press("Edie", "Listen close");
+  const [edie, ...others] = await tones();
+  assert.ok(edie.hertz === 333 && others.every(tone => tone.level < edie.level));
+  await press("Clear the water");
+  assert.deepEqual(await tones(), [edie, ...others]);
+
+  await travel(["Start again"], 4);
+  await press("Edie", "Reed");
+  await dine();
+  await travel(["Next call"], 6);
+
+  const beforeSwap = await tones();
+  await press("Milo", "Moss", "Swap with Juno");
+  assert.deepEqual(await tones(), beforeSwap);
+  await dine();
+  await dine();
+  assert.deepEqual((await tones()).map(tone => tone.number), beforeSwap.map(tone => tone.number));
+
+  expectTones(await travel(["Go home"], 4), founders);
+
+  // This tank has fish with the same ids as call 1's.
+  await run(`new Promise(resolve => {
+    addEventListener("storage", () => setTimeout(resolve), { once: true });
+    const other = document.body.appendChild(document.createElement("iframe"));
+    other.contentWindow.localStorage.setItem("tank", ${JSON.stringify(fullTank)});
+  })`);
+  await travel(["House calls", "Start call 1"], 4);
+  await travel(["Go home"], 20);
+});
