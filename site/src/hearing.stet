@@ -53,9 +53,9 @@ pub proof fn feels_each_jam(listener: Fish, school: [Fish], layout: Layout) {
 
 // The fish that are out of tune and hear nobody. They stay so until they have company.
 pub fn stranded(school: [Fish], layout: Layout) -> List<Fish> {
-  claim result == school.filter(fish => {
+  claim identical(result, school.filter(fish => {
     not fish.voice.is_in_tune() and not school.any(other => reaches(other, fish, layout))
-  })
+  }))
 
   school.filter(fish => not fish.voice.is_in_tune() and signals_at(fish, school, layout).is_empty())
 }

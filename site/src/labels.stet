@@ -27,20 +27,31 @@ spec fn overlap(one: Spot, other: Spot, room: Room) -> Bool {
     and other.y < one.y + room.height
 }
 
+spec fn are_clear(spots: [Spot?], fixed: [Spot], room: Room) -> Bool {
+  every i, one in spots {
+    if one is some(spot) {
+      (every other in fixed { not overlap(spot, other, room) }) and every j in 0..i {
+        if spots[j] is some(other) { not overlap(spot, other, room) }
+      }
+    }
+  }
+}
+
 // Gives each label a spot that's clear of the others, and of those that are `fixed`. One that has
 // no room anywhere near gets none, since it would only mislead from across the tank.
 pub fn spread(wanted: [Spot], fixed: [Spot], room: Room) -> List<Spot?> {
   claim result.size == wanted.size
-  claim every i, one in result {
-    if one is some(spot) {
-      (every other in fixed { not overlap(spot, other, room) }) and every j in 0..i {
-        if result[j] is some(other) { not overlap(spot, other, room) }
-      }
-    }
-  }
+  claim are_clear(result, fixed, room)
 
   var taken: List<Spot> = fixed, spots = List<Spot?>()
   for spot in wanted {
+    invariant every other in fixed { taken.has(other) }
+    invariant every one in spots {
+      if one is some(placed) { taken.has(placed) }
+    }
+
+    invariant are_clear(spots, fixed, room)
+
     found = clear_spot_near(spot, taken, room)
     if found is some(clear) { taken.push(clear) }
     spots.push(found)

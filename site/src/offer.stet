@@ -11,10 +11,9 @@ pub type Offer {
   pub readonly residents: List<Fish>,
   // A new tank uses the same ids again, for other fish.
   seed: Int,
-  // The residents that the mover can still swap with.
-  standing: List<Fish>,
+  // The ids of the residents that the mover can still swap with.
+  standing: List<Size>,
 }
-  claim every fish in @standing { fish.home == @shelter }
 
 // It's none if the fish can simply be sent there, or can't be at all.
 pub fn Offer.of(tank: Tank, id: Int, shelter: Int) -> Offer? {
@@ -25,19 +24,19 @@ pub fn Offer.of(tank: Tank, id: Int, shelter: Int) -> Offer? {
   mover = try tank.fish(id)
   residents = tank.residents(shelter)
   if mover.home == shelter or residents.size < berths { return none }
-  Offer { mover, shelter, residents, seed: tank.seed, standing: residents }
+  Offer { mover, shelter, residents, seed: tank.seed, standing: residents.map(fish => fish.id) }
 }
 
 // A fish that has moved is out of the offer for good, even if it comes back.
 pub fn Offer.follow(edit self, tank: Tank) {
-  claim every fish in @standing { (old @standing).has(fish) }
+  claim every id in @standing { (old @standing).has(id) and lives_in(id, @shelter, tank) }
 
-  if tank.seed != @seed or not is_unmoved(@mover, tank) { @standing.clear() }
-  @standing.retain(resident => is_unmoved(resident, tank))
+  if tank.seed != @seed or not lives_in(@mover.id, @mover.home, tank) { @standing.clear() }
+  @standing.retain(id => lives_in(id, @shelter, tank))
 }
 
-fn is_unmoved(was: Fish, tank: Tank) -> Bool {
-  tank.school.any(fish => fish.id == was.id and fish.home == was.home)
+fn lives_in(id: Int, shelter: Int, tank: Tank) -> Bool {
+  tank.school.any(fish => fish.id == id and fish.home == shelter)
 }
 
 pub fn Offer.accept(self, partner: Int, edit tank: Tank) {
@@ -52,6 +51,6 @@ pub fn Offer.accept(self, partner: Int, edit tank: Tank) {
 
   var now = copy self
   now.follow(tank)
-  if not now.standing.any(resident => resident.id == partner) { fail Refusal.has_moved }
+  if not now.standing.any(id => id == partner) { fail Refusal.has_moved }
   tank.swap(@mover.id, partner)
 }

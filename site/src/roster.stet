@@ -67,7 +67,11 @@ view Household(shelter: Int) {
   if game.is_murky {
     <div class="names">
       for fish in @residents {
-        <button class="small name" aria-pressed={game.chosen_id == fish.id} on.click={toggle(fish.id)}>
+        <button
+          class="small name"
+          aria-pressed={game.chosen_id == fish.id}
+          on.click={toggle(fish.id)}
+        >
           {fish.name()}
         </button>
       }

@@ -29,6 +29,9 @@ pub fn Rounds.take_up(edit self, saved: Tank) {
 // This starts a call afresh, even if it's the one that the keeper is on. With none, it goes home.
 pub fn Rounds.go_to(edit self, call: Call?) {
   claim identical(@home, old @home) and @visit?.call == call
+  claim if @visit is some(fresh) {
+    fresh.changes == 0 and not fresh.is_cleared and fresh.score is none
+  }
 
   @visit = call.map(wanted => Visit(wanted))
 }
