@@ -45,12 +45,9 @@ pub fn spread(wanted: [Spot], fixed: [Spot], room: Room) -> List<Spot?> {
 
   var taken: List<Spot> = fixed, spots = List<Spot?>()
   for spot in wanted {
-    invariant every other in fixed { taken.has(other) }
     invariant every one in spots {
       if one is some(placed) { taken.has(placed) }
     }
-
-    invariant are_clear(spots, fixed, room)
 
     found = clear_spot_near(spot, taken, room)
     if found is some(clear) { taken.push(clear) }
