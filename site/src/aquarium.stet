@@ -50,6 +50,6 @@ pub view Aquarium() {
       <FeederName index={index} place={place}/>
     }
     if hand.grip is some(grip) { <marks.Lead grip={grip}/> }
-    if ear.place is some(place) { <marks.Ear place={place}/> }
+    if ear.focus is :near(place) { <marks.Ear place={place}/> }
   </svg>
 }

@@ -1,8 +1,7 @@
 // Where the keeper is listening, and what that sounds like.
 import ./game
 import ./hand
-import ./mix
-import ./point { Point }
+import ./mix { Focus }
 
 // The fish that the keeper is listening close to, for as long as it's the chosen one.
 var followed_id: Int? = none
@@ -10,15 +9,15 @@ var followed_id: Int? = none
 pub live is_following = game.chosen is some(fish) and @followed_id == fish.id
 
 // Pressing on open water listens there.
-pub live place: Point? = if hand.grip is some(grip) and grip.held == :water {
-  grip.place
-} else if @is_following {
-  game.chosen?.body.place
+pub live focus: Focus = if hand.grip is some(grip) and grip.held == :water {
+  :near(grip.place)
+} else if @is_following and game.chosen is some(fish) {
+  :near(fish.body.place)
 } else {
-  none
+  :whole_tank
 }
 
-pub live tones = mix.tones(game.tank.school, ear: @place)
+pub live tones = mix.tones(game.tank.school, focus: @focus)
 
 pub fn toggle_following() {
   @followed_id = if @is_following { none } else { game.chosen_id }

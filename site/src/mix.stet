@@ -20,11 +20,18 @@ const least_total_weight = 6 * full_weight
 // A fish this far from the keeper's ear is at half of its weight.
 pub const earshot = 130.0
 
+// A fish that's singled out is 1.8 times as loud as a founder. Each of the others gets a twentieth
+// of a murmur, which is just enough not to be lost.
+const single_loudness = 3000
+const murmur = 200
+
+// What the keeper is listening to.
+pub type Focus = whole_tank | near(place: Point) | single(id: Int)
+
 // `pan` runs from -1 on the left to 1 on the right.
 pub data Tone { fish: Int, pitch: Int, loudness: Int, pan: F64 }
 
-// `ear` is where the keeper is listening, or none for the whole tank at once.
-pub fn tones(school: [Fish], ear: Point? = none) -> List<Tone> {
+pub fn tones(school: [Fish], focus: Focus = :whole_tank) -> List<Tone> {
   claim result.size == school.size
   claim every at, fish in school {
     result[at].fish == fish.id and result[at].pitch == fish.voice.sounding()
@@ -36,38 +43,60 @@ pub fn tones(school: [Fish], ear: Point? = none) -> List<Tone> {
   }
 
   // Listening to the whole tank, every fish gets the same share.
-  claim if ear is none {
+  claim if focus is :whole_tank {
     every tone in result { tone.loudness == full_scale / max(school.size, 6) }
   }
 
   // Distortion would add tones that no fish makes.
   claim result.sum(tone => tone.loudness) <= full_scale
 
-  total = school.sum(fish => weight(fish.body.place, ear))
-  unit = max(total, least_total_weight)
-  school.map(fish => Tone {
-    fish: fish.id,
-    pitch: fish.voice.sounding(),
-    loudness: full_scale * weight(fish.body.place, ear) / unit,
-    pan: (fish.body.place.x / width - 0.5) * 1.2,
-  })
+  match focus {
+    :whole_tank => blend(school, none)
+    :near(place) => blend(school, place)
+    :single(id) => single_out(school, id)
+  }
 }
 
-// A tone's loudness and side come from where the fish are. That no fish moves in a way that throbs
-// is only tested.
-pub proof fn only_places_set_levels(school: [Fish], others: [Fish], ear: Point?) {
+// `ear` is where the keeper is listening, or none for the whole tank at once.
+fn blend(school: [Fish], ear: Point?) -> List<Tone> {
+  total = school.sum(fish => weight(fish.body.place, ear))
+  unit = max(total, least_total_weight)
+  school.map(fish => tone_of(fish, full_scale * weight(fish.body.place, ear) / unit))
+}
+
+fn single_out(school: [Fish], id: Int) -> List<Tone> {
+  var heard = school.map(fish => tone_of(fish, murmur / max(school.size, 20)))
+  if school.find_where(fish => fish.id == id) is some(at) { heard[at].loudness = single_loudness }
+  heard
+}
+
+fn tone_of(fish: Fish, loudness: Int) -> Tone {
+  Tone {
+    fish: fish.id,
+    pitch: fish.voice.sounding(),
+    loudness,
+    pan: (fish.body.place.x / width - 0.5) * 1.2,
+  }
+}
+
+// A tone's loudness and side come from where the fish are, and which is singled out. That no fish
+// moves in a way that throbs is only tested.
+pub proof fn only_places_set_levels(school: [Fish], others: [Fish], focus: Focus) {
   require school.size == others.size
   require every at, fish in school { identical(fish.body.place, others[at].body.place) }
+  require if focus is :single(_) {
+    every at, fish in school { fish.id == others[at].id }
+  }
 
-  claim every at, tone in tones(school, ear) {
-    tone.loudness == tones(others, ear)[at].loudness
-      and identical(tone.pan, tones(others, ear)[at].pan)
+  claim every at, tone in tones(school, focus) {
+    tone.loudness == tones(others, focus)[at].loudness
+      and identical(tone.pan, tones(others, focus)[at].pan)
   }
 }
 
 // Each fish of any tank has just one tone, which is in its range and at least 0.1% of full scale.
-pub proof fn sounds_each_fish_once(tank: Tank, ear: Point?) {
-  spec heard = tones(tank.school, ear)
+pub proof fn sounds_each_fish_once(tank: Tank, focus: Focus) {
+  spec heard = tones(tank.school, focus)
   claim every at, fish in tank.school {
     fish.voice.range.holds(heard[at].pitch)
       and heard[at].loudness >= 10

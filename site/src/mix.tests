@@ -1,3 +1,6 @@
+import json
+import ./calls { Call }
+
 test "each fish is heard at its own pitch, on its own side of the tank" {
   heard = tones(Tank().school)
   expect heard.map(tone => (tone.fish, tone.pitch))
@@ -7,18 +10,47 @@ test "each fish is heard at its own pitch, on its own side of the tank" {
 }
 
 test "listening in one place turns the far fish down, but not off" {
-  heard = tones(Tank().school, ear: Point { x: 690.0, y: 340.0 })
+  heard = tones(Tank().school, focus: :near(Point { x: 690.0, y: 340.0 }))
   expect heard.map(tone => tone.loudness) == [33, 33, 33, 1666]
+}
+
+test "singling Bo out turns him up and the others almost off, and moves no pitch or side" {
+  (whole, heard) = (tones(Tank().school), tones(Tank().school, focus: :single(1)))
+  expect heard.map(tone => tone.loudness) == [10, 3000, 10, 10]
+  expect heard.map(tone => Tone { ..tone, loudness: 1666 }) == whole
+}
+
+test "on call 1, Hana is singled out on the right, and Edie just as strongly on the left" {
+  var tank = Call.kitchen.tank()
+  for _ in 0..10 * 60 { tank.tick() }
+  (hana, edie) = (tones(tank.school, focus: :single(7)), tones(tank.school, focus: :single(4)))
+  expect hana.map(tone => tone.loudness) == [10, 10, 10, 3000]
+  expect edie.map(tone => tone.loudness) == [3000, 10, 10, 10]
+  expect hana[3].pitch == 264_03 and hana[3].pan > 0.0 and edie[0].pan < 0.0
+}
+
+const full_tank: Str = embed "samples/full_tank.json"
+
+test "any of twenty fish is ten times as strong as the rest, through a day and a night" {
+  var tank = json.decode<Tank>(full_tank)
+  expect tank.school.size == 20
+  for _ in 0..44 {
+    for _ in 0..60 { tank.tick() }
+    for at, fish in tank.school {
+      heard = tones(tank.school, focus: :single(fish.id))
+      expect heard[at].loudness == 3000 and heard.sum(tone => tone.loudness) - 3000 <= 300
+    }
+  }
 }
 
 test "a far fish that only nibbles doesn't jump in loudness" {
   var tank = Tank()
   for _ in 0..34 * 60 { tank.tick() }
-  ear = Point { x: 0.0, y: 435.0 }
+  focus = Focus.near(Point { x: 0.0, y: 435.0 })
   for _ in 0..5 * 60 {
-    before = tones(tank.school, ear)[2].loudness
+    before = tones(tank.school, focus)[2].loudness
     tank.tick()
-    expect (tones(tank.school, ear)[2].loudness - before).abs() <= 1
+    expect (tones(tank.school, focus)[2].loudness - before).abs() <= 1
   }
 }
 
@@ -51,7 +83,7 @@ test "no fish's own movement makes it throb, resting, eating or jammed, wherever
 
   for x in 0..=1000 by 50 {
     for y in 0..=580 by 145 {
-      heard = ten_seconds.map(school => tones(school, ear: Point { x: F64(x), y: F64(y) }))
+      heard = ten_seconds.map(school => tones(school, focus: :near(Point { x: F64(x), y: F64(y) })))
       for at in 0..4 { expect swings(heard.map(mix => mix[at].loudness)) <= 4 }
     }
   }
