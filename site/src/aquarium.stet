@@ -45,7 +45,10 @@ pub view Aquarium() {
       />
     }
     if not game.is_murky { <marks.Throbs/> }
-    if game.chosen is some(fish) { <marks.NameTag fish={fish}/> }
+    if game.chosen is some(fish) {
+      if ear.is_singling_out { <marks.Brackets place={fish.body.place}/> }
+      <marks.NameTag fish={fish}/>
+    }
     for index, place in game.furniture.feeders key index {
       <FeederName index={index} place={place}/>
     }

@@ -44,4 +44,10 @@ h2 small { margin-inline-start: 6px; font: 0.75rem var(--font-sans); color: var(
 .choices small { color: inherit; opacity: 0.75 }
 .extras { display: flex; flex-direction: column; justify-content: end; gap: 4px }
 
-@media (max-width: 900px) { .extras { flex-direction: row } }
+/* The top of the column is left for the Close button. */
+@media (width > 900px) {
+  .extras { gap: 3px; margin-top: 23px }
+  .extras .ghost { margin-bottom: -4px }
+}
+
+@media (max-width: 900px) { .extras { flex-flow: row wrap; justify-content: start } }

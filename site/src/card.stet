@@ -25,6 +25,13 @@ pub view Card() {
         <button class="small" aria-pressed={ear.is_following} on.click={ear.toggle_following()}>
           <Icon name={icons.ear}/>"Listen close"
         </button>
+        <button
+          class="small"
+          aria-pressed={ear.is_singling_out}
+          on.click={ear.toggle_singling_out()}
+        >
+          <Icon name={icons.focus}/>"Single out"
+        </button>
         if game.call is none {
           <button
             class="ghost small"

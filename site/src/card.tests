@@ -103,3 +103,23 @@ test "a neighbor behind a wall is heard only faintly" {
   expect tab.is_visible("Hears Bo and Cleo strongly, and Dov faintly.")
   expect tab.count(css(".thread")) == 3 and tab.count(css(".thread.strong")) == 2
 }
+
+test "the card's buttons fit a phone and a desk, and the keyboard can single a fish out" {
+  tab = open_tab("/")
+  tab.resize(each(360, 920, 1280), 740)
+  tab.click("Ada")
+  card = tab.bounding_box(css(".fish-card"))
+  close = tab.bounding_box("Close")
+  for label in ["Listen close", "Single out", "Give away…"] {
+    box = tab.bounding_box(label)
+    expect box.x >= card.x and box.x + box.width <= card.x + card.width
+    expect box.y >= close.y + close.height
+  }
+
+  expect not tab.overflows_horizontally(css("html"))
+  tab.focus("Listen close")
+  tab.press("tab")
+  expect tab.is_focused("Single out")
+  tab.press("enter")
+  expect tab.attribute("Single out", "aria-pressed") == "true"
+}

@@ -1,15 +1,21 @@
-// Where the keeper is listening, and what that sounds like.
+// What the keeper is listening to, and what that sounds like.
 import ./game
 import ./hand
 import ./mix { Focus }
 
-// The fish that the keeper is listening close to, for as long as it's the chosen one.
-var followed_id: Int? = none
+// Following is listening close to one fish, for as long as it's the chosen one. Singling out passes
+// from each chosen fish to the next.
+type Mode = plain | following(id: Int) | singling_out
 
-pub live is_following = game.chosen is some(fish) and @followed_id == fish.id
+var mode = Mode.plain
+
+pub live is_following = game.chosen is some(fish) and @mode == :following(fish.id)
+pub live is_singling_out = game.chosen is not none and @mode == :singling_out
 
 // Pressing on open water listens there.
-pub live focus: Focus = if hand.grip is some(grip) and grip.held == :water {
+pub live focus: Focus = if @is_singling_out and game.chosen is some(fish) {
+  :single(fish.id)
+} else if hand.grip is some(grip) and grip.held == :water {
   :near(grip.place)
 } else if @is_following and game.chosen is some(fish) {
   :near(fish.body.place)
@@ -20,11 +26,23 @@ pub live focus: Focus = if hand.grip is some(grip) and grip.held == :water {
 pub live tones = mix.tones(game.tank.school, focus: @focus)
 
 pub fn toggle_following() {
-  @followed_id = if @is_following { none } else { game.chosen_id }
+  id = game.chosen_id else return
+  @mode = if @is_following { :plain } else { :following(id) }
+}
+
+pub fn toggle_singling_out() {
+  @mode = if @is_singling_out { :plain } else { :singling_out }
 }
 
 task stop_following {
   restart on game.chosen_id
 
-  @followed_id = none
+  if @mode is :following(_) { @mode = :plain }
+}
+
+// Another tab can give the chosen fish away, or start a new tank where another fish has its id.
+task stop_singling_out {
+  restart on game.chosen is none, game.tank.seed
+
+  if @mode == :singling_out { @mode = :plain }
 }

@@ -8,6 +8,7 @@ path { fill: none; stroke-linecap: round }
 .throb { fill: none; stroke: var(--trouble); stroke-width: 2 }
 .lead { stroke: #fff; stroke-width: 2.5; stroke-dasharray: 1 8 }
 .earshot { fill: none; stroke: #fff; stroke-opacity: 0.3; stroke-width: 1.5 }
+.brackets { stroke: #fff; stroke-width: 3.5; stroke-linejoin: round; filter: drop-shadow(0 0 2px #04121a) }
 .lure { fill: #fff }
 .welcome { fill: #ffffff14; stroke: var(--peace); stroke-width: 3 }
 .welcome.full { stroke: #f5d9a0; stroke-dasharray: 12 8 }

@@ -132,3 +132,11 @@ pub view Ear(place: Point) {
     <circle class="earshot" r={earshot}/>
   </g>
 }
+
+// Four corners frame the fish that's singled out. They go by its place alone, so they tell nothing
+// in murky water.
+pub view Brackets(place: Point) {
+  <g class="brackets" transform="translate({place.x.to_fixed(1)} {place.y.to_fixed(1)})">
+    <path d="M -62 -9 v -12 h 18 M 62 -9 v -12 h -18 M -62 9 v 12 h 18 M 62 9 v 12 h -18"/>
+  </g>
+}
