@@ -31,7 +31,7 @@ test "murky water hides all that clearing it shows, until the keeper starts agai
   expect tab.texts(css(".portrait h2, .portrait p")) == [
     "Gil",
     "Eats at the Worms feeder.",
-    "The water hides the rest. Listen close to pick out its hum.",
+    "The water hides the rest. Listen close for throbs, or single it out to hear how high it hums.",
   ]
   expect tab.texts(css(".roster h2, .roster h3, .roster .name")).join(", ")
     == "Worms feeder, Moss · 4 of 4, Faye, Gil, Hugo, Iris, "
@@ -87,4 +87,32 @@ test "the words on a murky page don't change through a day and a night" {
   words = tab.texts(css("main"))
   always(() => tab.texts(css("main")) == words and what_tells(tab) == [], () => wait(43s))
   expect tab.has_text(role(:timer), "Night 1")
+}
+
+test "singling out each fish in turn tells nothing in murky water" {
+  tab = open_call(1)
+  wait(10s)
+  tab.click("Hana")
+  tab.click("Single out")
+  for name in ["Edie", "Finn", "Gus", "Hana"] {
+    tab.click(name)
+    expect tab.count(css(".brackets")) == 1 and what_tells(tab) == []
+  }
+
+  words = tab.texts(css("main"))
+  tab.click("Single out")
+  expect tab.texts(css("main")) == words
+}
+
+test "the murky hints and the help say what each way of listening is for" {
+  tab = open_call(1)
+  expect tab.has_text(css(".hints"), "listen close for throbs or single out its hum")
+  expect tab.has_text(
+    css(".murk"),
+    "To find a throb, press on open water, or choose a fish and listen",
+  )
+  expect tab.has_text(css(".murk"), "To hear who is high or low, single out a fish")
+  tab.click("How it works")
+  expect tab.has_text(role(:dialog), "or choose a fish and Listen close")
+  expect tab.has_text(role(:dialog), "To hear who is high or low, Single out")
 }

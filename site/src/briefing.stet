@@ -40,7 +40,8 @@ pub view Murk() {
   <section class="murk" aria-label="Murky water">
     <h2><Icon name={icons.ear}/>"Murky water"</h2>
     <p>
-      "Your ears will have to do. Press on open water, or choose a fish and listen close. "
+      "Your ears will have to do. To find a throb, press on open water, or choose a fish and listen "
+      "close. To hear who is high or low, single out a fish and go down the names. "
       "Clearing the water shows everything, but then this try isn't by ear."
     </p>
     <button class="small" on.click={game.clear_water()}>

@@ -56,7 +56,11 @@ view Hints() {
     <li>
       <Icon name={icons.fish}/>
       <b>"Meet a fish"</b>
-      "Click one to {if game.call is none { "pair it up" } else { "listen close" }}, or drag it to another shelter."
+      if game.call is none {
+        "Click one to pair it up, or drag it to another shelter."
+      } else {
+        "Click one to listen close for throbs or single out its hum, or drag it to another shelter."
+      }
     </li>
     <li>
       <Icon name={icons.move}/>
@@ -75,7 +79,9 @@ view Silhouette(fish: Fish) {
   <div class="portrait">
     <h2>{fish.name()}</h2>
     <p>"Eats at the {feeder_names[game.furniture.feeder_for(fish.home)]} feeder."</p>
-    <p class="muted">"The water hides the rest. Listen close to pick out its hum."</p>
+    <p class="muted">
+      "The water hides the rest. Listen close for throbs, or single it out to hear how high it hums."
+    </p>
   </div>
 }
 

@@ -56,7 +56,9 @@ view Guide() {
     </dd>
     <dt>"Listening"</dt>
     <dd>
-      "Press on open water and move about, to find a throb by ear. Headphones help with the low notes."
+      "To find a throb, press on open water and move about, or choose a fish and Listen close. "
+      "To hear who is high or low, Single out one fish's hum, and choose others to compare. "
+      "Headphones help with the low notes."
     </dd>
     <dt>"House calls"</dt>
     <dd>
