@@ -1,7 +1,7 @@
 #!/usr/bin/env node
 // Records what the built page really plays, and checks that it's the fish's tones and nothing else.
 import { withPage } from "./support/chromium.mjs";
-import { expectTones, isAtFullLevel, prepare } from "./support/tap.mjs";
+import { expectSingledOut, expectTones, isAtFullLevel, prepare } from "./support/tap.mjs";
 
 await withPage(prepare, async run => {
   // A second in, Ada and Cleo have leaned to either side of C, and throb at 6 Hz.
@@ -13,6 +13,11 @@ await withPage(prepare, async run => {
   expectTones(await run("record()"), founders, level => level < 0.00001);
 
   await run(`press("Sound")`);
+  expectTones(await run("record()"), founders);
+
+  await run(`press("Bo").then(() => press("Single out"))`);
+  expectSingledOut(await run("record()"), founders, 1);
+  await run(`press("Single out")`);
   expectTones(await run("record()"), founders);
 
   // Close to Dov, the other three are only just there.

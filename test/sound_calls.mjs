@@ -3,7 +3,7 @@
 import assert from "node:assert/strict";
 import { readFileSync } from "node:fs";
 import { withPage } from "./support/chromium.mjs";
-import { expectTones, prepare } from "./support/tap.mjs";
+import { expectSingledOut, expectTones, prepare } from "./support/tap.mjs";
 
 const fullTank = readFileSync("site/src/samples/full_tank.json", "utf8");
 
@@ -58,17 +58,30 @@ await withPage(`() => [${prepare}, ${watch}].forEach(step => step())`, async run
   // A second into call 1, Edie and Gus have leaned to either side of E.
   await travel(["House calls", "Start call 1"], 4);
   await run("advance(60)");
-  expectTones(await run("record()"), [333, 396.06, 327, 264.03]);
+  const kitchen = [333, 396.06, 327, 264.03];
+  expectTones(await run("record()"), kitchen);
 
-  await press("Edie", "Listen close");
+  await press("Hana", "Single out");
+  expectSingledOut(await run("record()"), kitchen, 3);
+  const hana = (await tones())[3];
+  await press("Edie");
+  expectSingledOut(await run("record()"), kitchen, 0);
+
+  await press("Listen close");
   const [edie, ...others] = await tones();
   assert.ok(edie.hertz === 333 && others.every(tone => tone.level < edie.level));
   await press("Clear the water");
   assert.deepEqual(await tones(), [edie, ...others]);
 
   await travel(["Start again"], 4);
-  await press("Edie", "Reed");
-  await dine();
+  await press("Edie", "Single out", "Reed", "Serve dinner");
+
+  // Edie is as strong as Hana was, all the while that she swims and eats.
+  for (let second = 0; second < 21; second++) {
+    await run("advance(60, 12)");
+    assert.equal((await tones())[0].level, hana.level);
+  }
+
   await travel(["Next call"], 6);
 
   const beforeSwap = await tones();

@@ -16,16 +16,20 @@ function hertzOf({ pitch, note, range, is_chirping }) {
   return is_chirping ? notes[note < range.highest ? note + 1 : note - 1] : pitch / 100;
 }
 
-function tonesAt({ school, ear }) {
+function tonesAt({ school, ear, single }) {
   const near = school.find(fish => fish.id === ear)?.body.place;
   const weights = school.map(({ body: { place } }) => {
     const distance = near ? Math.hypot(place.x - near.x, place.y - near.y) : 0;
     return Math.max(0.02, 1 / (1 + (distance / 130) ** 4));
   });
   const total = Math.max(6, weights.reduce((sum, weight) => sum + weight));
+  const levelOf = (fish, at) => {
+    if (single !== null) return fish.id === single ? 0.3 : 0.001;
+    return Math.floor(10_000 * weights[at] / total) / 10_000;
+  };
   return new Map(school.map((fish, at) => [fish.id, {
     hertz: hertzOf(fish.voice),
-    level: Math.floor(10_000 * weights[at] / total) / 10_000,
+    level: levelOf(fish, at),
     pan: (fish.body.place.x / 1000 - 0.5) * 1.2,
   }]));
 }

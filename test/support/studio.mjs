@@ -12,7 +12,7 @@ function prepare(samplesPerTick) {
   const find = (selector, label) => [...document.querySelectorAll(selector)]
     .find(element => (element.ariaLabel ?? element.textContent).trim() === label);
   const moments = [];
-  let frames = [], now = 0, context, rendered, ear = null;
+  let frames = [], now = 0, context, rendered, ear = null, single = null;
 
   window.requestAnimationFrame = callback => frames.push(callback);
   window.AudioContext = function () {
@@ -37,7 +37,7 @@ function prepare(samplesPerTick) {
   async function listen(school) {
     const isOn = find("button", "Sound").ariaPressed === "true";
     const volume = isOn ? Number(find("input", "Volume").value) : 0;
-    moments.push({ school, ear, volume });
+    moments.push({ school, ear, single, volume });
     const suspended = context.suspend((moments.length * samplesPerTick - 1) / rate);
     if (rendered) await resume(); else rendered = context.startRendering();
     await suspended;
@@ -69,8 +69,9 @@ function prepare(samplesPerTick) {
     await pause();
   };
 
-  // Tells the recording which fish the keeper is listening close to.
+  // Tells the recording which fish the keeper is listening close to, or has singled out.
   window.expectEarAt = id => { ear = id; };
+  window.expectSingled = id => { single = id; };
 
   // To the browser, a frame's write is another tab's.
   window.saveInAnotherTab = async tank => {

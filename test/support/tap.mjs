@@ -72,6 +72,14 @@ function separate({ samples, rate }, frequencies) {
 // Each fish has a sixth of the full scale, less what the volume and the stereo mix take off.
 export const isAtFullLevel = level => level > 0.05 && level < 0.06;
 
+// One tone is ten times as strong as the rest together, and once to twice as strong as a founder's.
+export function expectSingledOut(recording, frequencies, singled) {
+  const { levels } = separate(recording, frequencies);
+  const rest = levels.reduce((sum, level) => sum + level) - levels[singled];
+  assert.ok(levels[singled] >= 10 * rest, `the rest are too strong: ${levels}`);
+  expectTones(recording, frequencies, (level, at) => at === singled ? level > 0.06 && level < 0.11 : level > 0.0002);
+}
+
 export function expectTones(recording, frequencies, isRightLevel = isAtFullLevel) {
   const { levels, leftOver } = separate(recording, frequencies);
   assert.equal(recording.oscillators, frequencies.length);
