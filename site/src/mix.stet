@@ -59,13 +59,21 @@ pub fn tones(school: [Fish], focus: Focus = :whole_tank) -> List<Tone> {
 
 // `ear` is where the keeper is listening, or none for the whole tank at once.
 fn blend(school: [Fish], ear: Point?) -> List<Tone> {
+  claim result.sum(tone => tone.loudness) <= full_scale
+
   total = school.sum(fish => weight(fish.body.place, ear))
   unit = max(total, least_total_weight)
-  school.map(fish => tone_of(fish, full_scale * weight(fish.body.place, ear) / unit))
+  heard = school.map(fish => tone_of(fish, full_scale * weight(fish.body.place, ear) / unit))
+  prove heard.sum(tone => tone.loudness)
+    == school.sum(fish => full_scale * weight(fish.body.place, ear) / unit)
+  heard
 }
 
 fn single_out(school: [Fish], id: Int) -> List<Tone> {
+  claim result.sum(tone => tone.loudness) <= single_loudness + murmur
+
   var heard = school.map(fish => tone_of(fish, murmur / max(school.size, 20)))
+  prove heard.sum(tone => tone.loudness) <= murmur
   if school.find_where(fish => fish.id == id) is some(at) { heard[at].loudness = single_loudness }
   heard
 }
@@ -104,6 +112,23 @@ pub proof fn sounds_each_fish_once(tank: Tank, focus: Focus) {
   }
 
   holds_twenty(tank)
+}
+
+// In any tank, the fish that's singled out has one strength, which is one to two times a founder's,
+// and at least ten times that of the rest together. It's heard from its usual side.
+pub proof fn stands_out(tank: Tank, at: Size) {
+  require at < tank.school.size
+
+  spec id = tank.school[at].id
+  spec heard = tones(tank.school, :single(id))
+  claim heard[at].fish == id and heard[at].loudness == 3000
+  claim heard[at].loudness >= 10 * (heard.sum(tone => tone.loudness) - heard[at].loudness)
+  claim identical(heard[at].pan, tones(tank.school)[at].pan)
+  claim every founders: List<Fish> {
+    if founders.size == 4 {
+      every tone in tones(founders) { tone.loudness <= heard[at].loudness <= 2 * tone.loudness }
+    }
+  }
 }
 
 // This falls off smoothly, so that a fish that's rocking in place doesn't seem to throb.
