@@ -1,0 +1,67 @@
+// The keeper can always scroll without altering the tank, and a drag never scrolls.
+import json
+import test_tabs { BoundingBox, BrowserTab, css, open_blank_tab, wait }
+import ./briefing { start_call }
+import ./records { after_solving }
+
+with test_tabs
+
+const water = css(".aquarium")
+const whole_page = css("html")
+
+fn open_screen(width: Int, height: Int, is_touch: Bool) -> BrowserTab {
+  tab = open_blank_tab()
+  if is_touch { tab.add_touch_screen() }
+  tab.resize(width, height)
+  tab.store(:local, "calls", json.encode(after_solving(7)))
+  tab.visit("/")
+  tab.set_frame_rate(4)
+  tab
+}
+
+fn tally(tab: BrowserTab) -> Text { tab.texts(css(".tally")).join("") }
+
+// Scrolls until the tank's top edge is this far below the window's, or as near as the page allows.
+fn bring_tank_to(tab: BrowserTab, top: F64) {
+  tab.scroll_by(whole_page, 0.0, tab.bounding_box(water).y - top)
+  wait(1s)
+}
+
+fn is_in_sight(box: BoundingBox, width: Int, height: Int) -> Bool {
+  0.0 <= box.x <= F64(width) - box.width and 0.0 <= box.y <= F64(height) - box.height
+}
+
+// Swipes straight up or down, between two heights in the window.
+fn swipe(tab: BrowserTab, x: F64, from: F64, to: F64) {
+  top = tab.bounding_box(whole_page).y
+  tab.finger_down(whole_page, x, from - top)
+  tab.finger_move(whole_page, x, to - top)
+  tab.finger_up()
+}
+
+test "on a phone held sideways, the tank fits, and swipes outside it only scroll" {
+  set_time_limit(120s)
+  (width, height) = each((740, 360), (844, 390), (667, 375), (568, 320))
+  tab = open_screen(width, height, is_touch: true)
+  start_call(tab, 8)
+  middle = (F64(height) - tab.bounding_box(water).height) / 2.0
+  bring_tank_to(tab, middle)
+  tank = tab.bounding_box(water)
+  expect is_in_sight(tank, width, height)
+  expect tank.width * tank.height <= 0.75 * F64(width * height)
+
+  (x, top, bottom) = (F64(width) / 2.0, 12.0, F64(height) - 12.0)
+  for _ in 0..2 { swipe(tab, x, bottom, top) }
+  expect tab.bounding_boxes(css(".roster .name")).any(name => is_in_sight(name, width, height))
+  bring_tank_to(tab, middle)
+  swipe(tab, x, top, bottom)
+  expect is_in_sight(tab.bounding_box("Serve dinner"), width, height)
+  expect tally(tab) == "0 changes · Par 4"
+}
+
+test "on an upright phone, the tank is as wide as the page" {
+  (width, height) = each((360, 740), (320, 480), (430, 932))
+  tab = open_screen(width, height, is_touch: true)
+  start_call(tab, 8)
+  expect tab.bounding_box(water).width == F64(width - 22)
+}
