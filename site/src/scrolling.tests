@@ -65,3 +65,22 @@ test "on an upright phone, the tank is as wide as the page" {
   start_call(tab, 8)
   expect tab.bounding_box(water).width == F64(width - 22)
 }
+
+// These lie on both sides of each width at which the page is laid out anew.
+const sides: List<Int> = [320, 360, 420, 480, 600, 601, 740, 900, 901, 1024, 1366, 2560]
+
+// No scrolling can show more of the tank than all of it.
+test "on every touch screen, the tank fits in its own proportions, and leaves a quarter free" {
+  set_time_limit(120s)
+  tab = open_screen(320, 320, is_touch: true)
+  if each(false, true) { start_call(tab, 8) }
+  for width in sides {
+    for height in sides {
+      tab.resize(width, height)
+      tank = tab.bounding_box(water)
+      expect is_in_sight(BoundingBox { ..tank, y: 0.0 }, width, height)
+      expect (tank.height - tank.width * 580.0 / 1000.0).abs() < 0.1
+      expect tank.width * tank.height <= 0.75 * F64(width * height)
+    }
+  }
+}
