@@ -29,6 +29,11 @@ hgroup p { margin: 0; font-size: 0.85rem; color: var(--muted-foreground) }
   box-shadow: 0 20px 70px -30px #1b8a9466;
 }
 
+/* A finger on the tank never scrolls, so a quarter of the screen's height is left for one that does. */
+@media (any-pointer: coarse) {
+  .stage { justify-self: center; width: min(100%, 75svh * 1000 / 580) }
+}
+
 main { display: grid; grid-template-columns: minmax(0, 1fr) 350px; align-items: start; gap: 14px }
 .tending { display: grid; gap: 10px }
 .unreadable { margin: 0 }

@@ -31,4 +31,4 @@
 
 @keyframes sink { 15% { opacity: 0.9 } to { transform: translateY(34px) } }
 
-@media (max-width: 600px) { .tag { font-size: 28px } }
+@media (max-width: 600px), (any-pointer: coarse) and (max-height: 450px) { .tag { font-size: 28px } }

@@ -23,4 +23,4 @@ text { font-size: 16px; font-weight: 600; text-anchor: middle; paint-order: stro
 
 @keyframes throb { 50% { opacity: 0.45 } }
 
-@media (max-width: 600px) { text { font-size: 28px } }
+@media (max-width: 600px), (any-pointer: coarse) and (max-height: 450px) { text { font-size: 28px } }

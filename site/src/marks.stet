@@ -12,6 +12,9 @@ import ./mix { earshot }
 import ./point { Point }
 import ./seating
 
+// The screens on which marks.css and furniture.css make the text larger, since the tank is small.
+const small_tank = "(max-width: 600px), (any-pointer: coarse) and (max-height: 450px)"
+
 // A trail leads from each shelter to its feeder, and a red one joins feeders that are too close.
 pub view Trails() {
   live feeders = game.furniture.feeders
@@ -68,7 +71,7 @@ pub view Throbs() {
 
   task follow_window {
     loop {
-      @is_phone = Window.matches_media("(max-width: 600px)")
+      @is_phone = Window.matches_media(small_tank)
       await Window.wait_for(["resize"])
     }
   }

@@ -18,11 +18,12 @@ fn crowded_tank() -> Tank {
 
 test "every throb has a label, which covers no other and no name" {
   tab = open_blank_tab()
+  if each(false, true) { tab.add_touch_screen() }
   tab.store(:local, "tank", json.encode(crowded_tank()))
   tab.visit("/")
   tab.click("Cleo")
-  for width in [1280, 601, 360] {
-    tab.resize(width, 800)
+  for (width, height) in [(1280, 800), (601, 800), (360, 800), (740, 360)] {
+    tab.resize(width, height)
     expect tab.count(css(".beat")) == tab.count(css(".throb")) and tab.count(css(".beat")) >= 5
     boxes = tab.bounding_boxes(css(".beat, .tag.over"))
     for at, box in boxes { expect not boxes[..at].any(other => other.overlaps(box)) }

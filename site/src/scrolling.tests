@@ -84,3 +84,10 @@ test "on every touch screen, the tank fits in its own proportions, and leaves a 
     }
   }
 }
+
+test "names in the tank are as easy to read on a phone that's sideways as on one that's upright" {
+  tab = open_screen(360, 740, is_touch: true)
+  upright = tab.bounding_box(css(".tag", text: "Worms"))
+  tab.resize(740, 360)
+  expect tab.bounding_box(css(".tag", text: "Worms")).width >= upright.width
+}
