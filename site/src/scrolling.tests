@@ -2,6 +2,7 @@
 import json
 import test_tabs { BoundingBox, BrowserTab, css, open_blank_tab, wait }
 import ./briefing { start_call }
+import ./point { Point }
 import ./records { after_solving }
 
 with test_tabs
@@ -90,4 +91,50 @@ test "names in the tank are as easy to read on a phone that's sideways as on one
   upright = tab.bounding_box(css(".tag", text: "Worms"))
   tab.resize(740, 360)
   expect tab.bounding_box(css(".tag", text: "Worms")).width >= upright.width
+}
+
+fn take_hold(tab: BrowserTab, place: Point, is_touch: Bool) {
+  if is_touch { return tab.finger_down(water, place.x, place.y) }
+  tab.point_at(water, place.x, place.y)
+  tab.pointer_down()
+}
+
+fn lead_to(tab: BrowserTab, place: Point, is_touch: Bool) {
+  if is_touch {
+    tab.finger_move(water, place.x, place.y)
+  } else {
+    tab.point_at(water, place.x, place.y)
+  }
+}
+
+// Drags in stages, and expects the page and the tank to stay put at each of them and afterward.
+fn drag_on_still_page(tab: BrowserTab, from: Point, to: Point, is_touch: Bool) {
+  (top, tank) = (tab.bounding_box(whole_page).y, tab.bounding_box(water))
+  take_hold(tab, from, is_touch)
+  for stage in 1..=4 {
+    lead_to(tab, from + (to - from) * (F64(stage) / 4.0), is_touch)
+    expect (tab.bounding_box(whole_page).y, tab.bounding_box(water)) == (top, tank)
+  }
+
+  if is_touch { tab.finger_up() } else { tab.pointer_up() }
+  wait(250ms)
+  expect (tab.bounding_box(whole_page).y, tab.bounding_box(water)) == (top, tank)
+}
+
+test "a dragged feeder ends where it's put, and so does a fish, on a page that's scrolled" {
+  set_time_limit(120s)
+  (width, height, is_touch, top) =
+    each((880, 600, false, 0.0), (880, 600, false, -71.0), (740, 360, true, 0.0))
+  tab = open_screen(width, height, is_touch)
+  start_call(tab, 1)
+  bring_tank_to(tab, top)
+  expect (tab.bounding_box(water).y - top).abs() < 1.0
+  drag_on_still_page(tab, Point { x: 150.0, y: 170.0 }, Point { x: 110.0, y: 300.0 }, is_touch)
+  expect tab.attribute("Worms feeder", "transform") == "translate(110 300)"
+  expect tally(tab) == "1 change · Par 1"
+
+  drag_on_still_page(tab, Point { x: 290.0, y: 352.0 }, Point { x: 720.0, y: 400.0 }, is_touch)
+  expect tab.texts(css(".roster h3, .roster .name"))
+    == ["Moss · 2 of 4", "Finn", "Gus", "Reed · 2 of 4", "Edie", "Hana"]
+  expect tally(tab) == "2 changes · Par 1"
 }
