@@ -1,5 +1,6 @@
 // The keeper can always scroll without altering the tank, and a drag never scrolls.
 import json
+import random
 import test_tabs { BoundingBox, BrowserTab, css, open_blank_tab, wait }
 import ./briefing { start_call }
 import ./point { Point }
@@ -93,32 +94,41 @@ test "names in the tank are as easy to read on a phone that's sideways as on one
   expect tab.bounding_box(css(".tag", text: "Worms")).width >= upright.width
 }
 
-fn take_hold(tab: BrowserTab, place: Point, is_touch: Bool) {
-  if is_touch { return tab.finger_down(water, place.x, place.y) }
-  tab.point_at(water, place.x, place.y)
+// A step that aims at the tank would scroll it into view, so these aim at the page.
+fn on_page(tab: BrowserTab, place: Point) -> Point {
+  tank = tab.bounding_box(water)
+  Point { x: tank.x, y: tank.y - tab.bounding_box(whole_page).y } + place * (tank.width / 1000.0)
+}
+
+fn take_hold(tab: BrowserTab, pixel: Point, is_touch: Bool) {
+  if is_touch { return tab.finger_down(whole_page, pixel.x, pixel.y) }
+  tab.point_at(whole_page, pixel.x, pixel.y)
   tab.pointer_down()
 }
 
-fn lead_to(tab: BrowserTab, place: Point, is_touch: Bool) {
+fn lead_to(tab: BrowserTab, pixel: Point, is_touch: Bool) {
   if is_touch {
-    tab.finger_move(water, place.x, place.y)
+    tab.finger_move(whole_page, pixel.x, pixel.y)
   } else {
-    tab.point_at(water, place.x, place.y)
+    tab.point_at(whole_page, pixel.x, pixel.y)
   }
 }
 
-// Drags in stages, and expects the page and the tank to stay put at each of them and afterward.
+// Drags in stages, and expects the page and the tank to stay put at each of them and afterward. The
+// page mustn't change its length meanwhile either, since a scroll bar that came would shrink the
+// tank.
 fn drag_on_still_page(tab: BrowserTab, from: Point, to: Point, is_touch: Bool) {
-  (top, tank) = (tab.bounding_box(whole_page).y, tab.bounding_box(water))
-  take_hold(tab, from, is_touch)
-  for stage in 1..=4 {
-    lead_to(tab, from + (to - from) * (F64(stage) / 4.0), is_touch)
-    expect (tab.bounding_box(whole_page).y, tab.bounding_box(water)) == (top, tank)
+  (page, tank) = (tab.bounding_box(whole_page), tab.bounding_box(water))
+  (start, end) = (on_page(tab, from), on_page(tab, to))
+  take_hold(tab, start, is_touch)
+  for stage in 1..=2 {
+    lead_to(tab, start + (end - start) * (F64(stage) / 2.0), is_touch)
+    expect (tab.bounding_box(whole_page), tab.bounding_box(water)) == (page, tank)
   }
 
   if is_touch { tab.finger_up() } else { tab.pointer_up() }
   wait(250ms)
-  expect (tab.bounding_box(whole_page).y, tab.bounding_box(water)) == (top, tank)
+  expect (tab.bounding_box(whole_page).y, tab.bounding_box(water)) == (page.y, tank)
 }
 
 test "a dragged feeder ends where it's put, and so does a fish, on a page that's scrolled" {
@@ -137,4 +147,45 @@ test "a dragged feeder ends where it's put, and so does a fish, on a page that's
   expect tab.texts(css(".roster h3, .roster .name"))
     == ["Moss · 2 of 4", "Finn", "Gus", "Reed · 2 of 4", "Edie", "Hana"]
   expect tally(tab) == "2 changes · Par 1"
+}
+
+// Any point of the tank that's in the window.
+fn point_in_sight(tab: BrowserTab, window_height: Int, edit rng: random.Rng) -> Point {
+  tank = tab.bounding_box(water)
+  scale = 1000.0 / tank.width
+  top = max(0.0, -tank.y) * scale + 10.0
+  bottom = min(tank.height, F64(window_height) - tank.y) * scale - 10.0
+  Point { x: 10.0 + 980.0 * rng.float(), y: top + (bottom - top) * rng.float() }
+}
+
+fn middle_of(tab: BrowserTab, box: BoundingBox) -> Point {
+  tank = tab.bounding_box(water)
+  Point { x: box.x + box.width / 2.0 - tank.x, y: box.y + box.height / 2.0 - tank.y }
+    * (1000.0 / tank.width)
+}
+
+// A drag can move anything in the picture, and change the length of the tally, card and roster.
+test "whatever is dragged, and however far the page is scrolled, the page stands still" {
+  set_time_limit(120s)
+  (width, height, is_touch) =
+    each((740, 360, true), (768, 1024, true), (926, 500, false), (1024, 768, false))
+  tab = open_screen(width, height, is_touch)
+  tab.click("Listen to the tank")
+  if each(true, false) { start_call(tab, 1) }
+
+  var rng = random.new(width), drags = 0
+  for top in [9000.0, -30.0, -9000.0] {
+    for things in [".table", ".flesh", ".hollow"] {
+      for at in 0..2 {
+        bring_tank_to(tab, top)
+        box = tab.bounding_boxes(css(things))[at]
+        if not (0.0 < box.y + box.height / 2.0 < F64(height)) { continue }
+        to = point_in_sight(tab, height, edit rng)
+        drag_on_still_page(tab, middle_of(tab, box), to, is_touch)
+        drags += 1
+      }
+    }
+  }
+
+  expect drags >= 6
 }
