@@ -1,10 +1,16 @@
 /* The width follows the window's height, so that the tank and the card below it both show. */
 .page {
   max-width: max(1200px, (100dvh - 286px) * 1000 / 580 + 404px);
+  min-height: calc(100dvh + var(--scroll));
   margin-inline: auto;
   padding: 14px 20px;
   background: none;
 }
+
+/* While the keeper's hand is in the tank, nothing moves it. footing.stet takes the measurements. */
+.page.held { height: var(--page-height); min-height: 0; overflow-y: clip }
+.held > header { height: var(--header-height) }
+.held .tending { grid-template-rows: var(--strip-height) }
 
 header { display: flex; flex-wrap: wrap; align-items: center; gap: 8px 10px; margin-bottom: 12px }
 hgroup { margin-inline-end: auto }

@@ -7,6 +7,7 @@ import ./aquarium { Aquarium }
 import ./briefing { Briefing, Murk, Thanks }
 import ./call_list { CallList }
 import ./card { Card }
+import ./footing
 import ./game
 import ./hand
 import ./help { Help }
@@ -21,7 +22,15 @@ import ./tank { Tank }
 claim never uses Tank.tick except [game.keep_time]
 
 view Page() {
-  <div class="page dark" on.keydown.escape={hand.let_go()}>
+  <div
+    class="page dark"
+    class.held={hand.grip is not none}
+    style.--page-height="{footing.page_height}px"
+    style.--header-height="{footing.header_height}px"
+    style.--strip-height="{footing.strip_height}px"
+    style.--scroll="{footing.scroll}px"
+    on.keydown.escape={hand.let_go()}
+  >
     <header>
       <hgroup>
         <h1>"The Humming Fish Tank"</h1>

@@ -2,7 +2,10 @@
 p { margin: 0 }
 b { margin-inline-end: 10px; font: 500 1.2rem var(--font-heading); color: #f1dcb4 }
 .story { flex: 1 }
-.tally { white-space: nowrap }
+
+/* Its width doesn't follow its words, so that a change can't wrap it anew and move the tank. */
+.tally { display: inline-block; min-width: 8.5em; white-space: nowrap }
+
 .leaving { display: grid; justify-items: end; align-content: space-between }
 .row { --gap: 2px; margin-top: -4px }
 

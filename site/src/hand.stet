@@ -1,4 +1,5 @@
 // The keeper's hand in the tank. It follows one pointer at a time, and ignores any others.
+import ./footing
 import ./game
 import ./grip { Grip }
 import ./layout { Piece, width }
@@ -16,6 +17,7 @@ fn place_of(event: PointerEvent) -> Point {
 pub fn press(event: PointerEvent) {
   if event.button != 0 or (@grip is some(held) and held.pointer != event.id) { return }
 
+  footing.measure()
   fresh = Grip(event.id, place_of(event), game.tank.school, game.furniture)
   match fresh.held {
     :fish(id) => game.choose(id)

@@ -127,7 +127,6 @@ fn drag_on_still_page(tab: BrowserTab, from: Point, to: Point, is_touch: Bool) {
   }
 
   if is_touch { tab.finger_up() } else { tab.pointer_up() }
-  wait(250ms)
   expect (tab.bounding_box(whole_page).y, tab.bounding_box(water)) == (page.y, tank)
 }
 
@@ -170,7 +169,7 @@ test "whatever is dragged, and however far the page is scrolled, the page stands
   (width, height, is_touch) =
     each((740, 360, true), (768, 1024, true), (926, 500, false), (1024, 768, false))
   tab = open_screen(width, height, is_touch)
-  tab.click("Listen to the tank")
+  for label in ["Listen to the tank", "Sound"] { tab.click(label) }
   if each(true, false) { start_call(tab, 1) }
 
   var rng = random.new(width), drags = 0
@@ -188,4 +187,19 @@ test "whatever is dragged, and however far the page is scrolled, the page stands
   }
 
   expect drags >= 6
+}
+
+test "the tank stays put while a piece is held through a night, and the dawn's news comes in" {
+  set_time_limit(120s)
+  (width, height, is_touch) = each((360, 740, true), (926, 700, false))
+  tab = open_screen(width, height, is_touch)
+  tab.click("Serve dinner")
+  tank = tab.bounding_box(water)
+  take_hold(tab, on_page(tab, Point { x: 160.0, y: 160.0 }), is_touch)
+  for _ in 0..7 {
+    wait(3s)
+    expect tab.bounding_box(water) == tank
+  }
+
+  expect tab.has_text(css(".news"), "Night 1")
 }
