@@ -1,5 +1,6 @@
 import json
-import test_tabs { BrowserTab, css, open_blank_tab, open_tab }
+import test_tabs { BrowserTab, becomes_true, css, open_blank_tab, open_tab, wait }
+import ./briefing { open_call }
 import ./tank { Tank }
 
 with test_tabs
@@ -120,4 +121,42 @@ test "a drag ends quietly if another tab starts over in the middle of it" {
   tab.point_at(water, 600.0, 400.0)
   tab.pointer_up()
   expect tab.count(css(".shelter")) == 2 and place(tab, "Reed shelter") == "translate(690 340)"
+}
+
+fn tally(tab: BrowserTab) -> Text { tab.texts(css(".tally")).join("") }
+
+test "after a click on a fish, Down scrolls the page, and leaves her shelter alone" {
+  tab = open_call(1)
+  tab.resize(1366, 600)
+  drag(tab, (720.0, 346.0), (720.0, 346.0))
+  tab.press("down")
+  expect tab.texts(css(".portrait h2")) == ["Hana"]
+  expect place(tab, "Reed shelter") == "translate(720 360)" and tally(tab) == "0 changes · Par 1"
+  expect becomes_true(2s, () => tab.bounding_box(css("html")).y < 0.0)
+}
+
+// Tabs from the last button above the tank.
+fn tab_to_reed(tab: BrowserTab) {
+  tab.press_in("Go home", "tab")
+  tab.press("tab")
+}
+
+fn is_reed_ringed(tab: BrowserTab) -> Bool {
+  tab.count(css("[aria-label='Reed shelter']:focus-visible")) == 1
+}
+
+test "a ringed piece takes the plain arrows, until a fish is chosen" {
+  tab = open_call(1)
+  tab_to_reed(tab)
+  expect is_reed_ringed(tab)
+  for key in ["alt+right", "ctrl+right", "meta+right"] { tab.press(key) }
+  expect place(tab, "Reed shelter") == "translate(720 360)" and tally(tab) == "0 changes · Par 1"
+  tab.press("down")
+  expect place(tab, "Reed shelter") == "translate(720 380)" and tally(tab) == "1 change · Par 1"
+
+  wait(4s)
+  drag(tab, (720.0, 366.0), (720.0, 366.0))
+  expect tab.texts(css(".portrait h2")) == ["Hana"] and not is_reed_ringed(tab)
+  tab.press("down")
+  expect place(tab, "Reed shelter") == "translate(720 380)"
 }
