@@ -69,6 +69,9 @@ task let_go_on_leaving {
 }
 
 pub fn nudge(piece: Piece, event: KeyEvent) {
+  // With one of these held, a key belongs to the browser.
+  claim if event.alt or event.ctrl or event.meta { game.move never called }
+
   step = match event.key {
     "ArrowLeft" => Point { x: -key_step }
     "ArrowRight" => Point { x: key_step }
