@@ -2,6 +2,7 @@
 import ./body { Body }
 import ./color { hue_of }
 import ./fish { Fish }
+import ./hand
 
 const outline =
   "M 44 1 C 41 -8 28 -12 12 -11 C -10 -10 -34 -4 -58 -1 C -34 2 -8 9 14 10 C 29 11 41 8 44 1 Z"
@@ -14,6 +15,7 @@ pub view FishPicture(fish: Fish, seconds: F64, is_courting: Bool, is_murky: Bool
     class.pitched={not is_murky}
     style.--hue={if is_murky { none } else { hue_of(fish.voice.sounding()) }}
     transform="translate({fish.body.place.x.to_fixed(1)} {fish.body.place.y.to_fixed(1)})"
+    on.pointerdown={hand.touch(fish.id)}
   >
     <title>{fish.name()}</title>
     <radialGradient id="glow-{fish.id}">

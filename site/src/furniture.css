@@ -6,7 +6,7 @@
 
 .piece { cursor: grab; outline: none }
 .focus-ring { fill: none; stroke-width: 2.5 }
-.piece:focus-visible .focus-ring { stroke: #fff }
+.piece:focus .focus-ring { stroke: #fff }
 
 .cord { pointer-events: none; stroke: #bfe3dc; stroke-opacity: 0.22; stroke-width: 1.5 }
 .leaf { fill: #3c9668 }

@@ -4,7 +4,7 @@ import ./layout { Piece, feeder_names, radius, shelter_names }
 import ./point { Point }
 import ./scenery { scatter }
 
-// A piece in its place, where the arrow keys can move it.
+// A piece in its place. The arrow keys move it while it has the focus, which a click doesn't give it.
 pub view Hanging(piece: Piece, place: Point, children: view()) {
   <g
     class="piece"
@@ -13,6 +13,7 @@ pub view Hanging(piece: Piece, place: Point, children: view()) {
     role="application"
     aria-label={piece.title()}
     aria-description="The arrow keys move it."
+    on.mousedown={event.prevent_default()}
     on.keydown={hand.nudge(piece, event)}
   >
     children()

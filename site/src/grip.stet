@@ -14,15 +14,19 @@ pub type Held = fish(id: Int) | piece(piece: Piece, offset: Point) | water
 
 pub data Grip { pointer: Int, held: Held, start: Point, place: Point, is_dragging: Bool = false }
 
-pub fn Grip.new(pointer: Int, place: Point, school: [Fish], layout: Layout) -> Grip {
-  Grip { pointer, held: held_at(place, school, layout), start: place, place }
+// `touched` is the fish that's drawn at that place, if any.
+pub fn Grip.new(pointer: Int, place: Point, touched: Int?, school: [Fish], layout: Layout) -> Grip {
+  Grip { pointer, held: held_at(place, touched, school, layout), start: place, place }
 }
 
-fn held_at(place: Point, school: [Fish], layout: Layout) -> Held {
+fn held_at(place: Point, touched: Int?, school: [Fish], layout: Layout) -> Held {
   nearest = school.min_by(fish => distance_to_spine(place, fish))
   if nearest is some(fish) and distance_to_spine(place, fish) <= fish_girth {
     return :fish(fish.id)
   }
+
+  // A tail or a fin can reach further than that.
+  if touched is some(id) { return :fish(id) }
 
   piece = layout.piece_at(place) else return :water
   :piece(piece, place - layout.place_of(piece))

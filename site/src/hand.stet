@@ -1,4 +1,5 @@
 // The keeper's hand in the tank. It follows one pointer at a time, and ignores any others.
+import browser
 import ./footing
 import ./game
 import ./grip { Grip }
@@ -9,16 +10,25 @@ const key_step = 20.0
 
 pub var grip: Grip? = none
 
+// The fish whose picture a press fell on. It hears of that press just before the tank does.
+var touched_id: Int? = none
+
+pub fn touch(id: Int) { @touched_id = id }
+
 // The event gives pixels on the screen, and the tank may be drawn at any size.
 fn place_of(event: PointerEvent) -> Point {
   Point { x: event.x, y: event.y } * (width / event.width)
 }
 
 pub fn press(event: PointerEvent) {
+  touched = @touched_id.take()
   if event.button != 0 or (@grip is some(held) and held.pointer != event.id) { return }
 
+  // A press takes the keys from whatever had them, and gives them to nothing.
+  if document.active_element is some(focused) { focused.blur() }
+
   footing.measure()
-  fresh = Grip(event.id, place_of(event), game.tank.school, game.furniture)
+  fresh = Grip(event.id, place_of(event), touched, game.tank.school, game.furniture)
   match fresh.held {
     :fish(id) => game.choose(id)
     :water => game.choose(none)
@@ -72,6 +82,7 @@ pub fn nudge(piece: Piece, event: KeyEvent) {
   // With one of these held, a key belongs to the browser.
   claim if event.alt or event.ctrl or event.meta { game.move never called }
 
+  if event.alt or event.ctrl or event.meta { return }
   step = match event.key {
     "ArrowLeft" => Point { x: -key_step }
     "ArrowRight" => Point { x: key_step }
