@@ -1,5 +1,6 @@
 import json
 import test_tabs { BrowserTab, css, open_blank_tab, open_tab, role, wait }
+import ./briefing { drag }
 
 with test_tabs
 
@@ -144,4 +145,40 @@ test "only a change of the keeper's replaces a save that can't be read, and only
   expect not is_warned(tab) and tab.stored(:local, "tank.unread") == text
   tab.reload()
   expect households(tab) == ["Moss · 2 of 4", "Reed · 2 of 4"] and not is_warned(tab)
+}
+
+const full_tank: Str = embed "samples/full_tank.json"
+
+// The full tank, with an accent that no fish can have.
+fn damaged_save() -> Text {
+  (before, after) = full_tank.cut_text(`"accent":-6`)
+  before + `"accent":99` + (after else panic("Ada's accent is -6"))
+}
+
+fn open_saved(text: Str) -> BrowserTab {
+  tab = open_blank_tab()
+  tab.store(:local, "tank", text)
+  tab.visit("/")
+  tab.set_frame_rate(4)
+  tab
+}
+
+test "a press that changes nothing leaves a save that can't be read, and its warning" {
+  set_time_limit(120s)
+  tab = open_saved(damaged_save())
+  always(
+    () => is_warned(tab) and tab.stored(:local, "tank") == damaged_save(),
+    () => {
+      for label in ["Ada", "Moss", "Nobody"] { tab.click(label) }
+      drag(tab, (310.0, 342.0), (330.0, 320.0))
+      for label in ["Give away…", "Cancel"] { tab.click(label) }
+    },
+  )
+
+  tab.reload()
+  expect is_warned(tab)
+  for label in ["Ada", "Reed"] { tab.click(label) }
+  expect not is_warned(tab) and tab.stored(:local, "tank.unread") == damaged_save()
+  founders = json.decode<Tank>(tab.stored(:local, "tank") else "")
+  expect founders.school.map(fish => fish.home) == [1, 0, 0, 1]
 }
