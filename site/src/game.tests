@@ -182,3 +182,28 @@ test "a press that changes nothing leaves a save that can't be read, and its war
   founders = json.decode<Tank>(tab.stored(:local, "tank") else "")
   expect founders.school.map(fish => fish.home) == [1, 0, 0, 1]
 }
+
+// The page's own saves are spelled another way, so any that it makes here will show.
+test "asking for what's already so writes no save, whichever fish or piece it's asked of" {
+  set_time_limit(120s)
+  text = each(damaged_save(), Text(full_tank))
+  tab = open_saved(text)
+  shown = json.try_decode<Tank>(text) else Tank()
+  always(
+    () => tab.stored(:local, "tank") == text,
+    () => {
+      for fish in shown.school {
+        tab.click(role(:button, fish.name()))
+        tab.click(css("[aria-label=Shelter] [aria-pressed=true]"))
+        if not shown.pairs.any(pair => pair.has(fish.id)) { tab.click("Nobody") }
+      }
+
+      // Each is held off its middle, by a pointer that reports a move but goes nowhere.
+      tab.click("Listen to the tank")
+      for piece in shown.layout.pieces() {
+        place = shown.layout.place_of(piece) + Point { x: 23.3, y: -69.7 }
+        drag(tab, (place.x, place.y), (place.x, place.y))
+      }
+    },
+  )
+}

@@ -156,6 +156,9 @@ pub fn Layout.piece_at(self, point: Point) -> Piece? {
 // Moves a piece as near to `wanted` as the glass allows. It stays put if another is in the way.
 pub fn Layout.move(edit self, piece: Piece, wanted: Point) {
   claim @shelters.size == old @shelters.size and @feeders.size == old @feeders.size
+  claim if (old self).pieces().has(piece) and wanted == (old self).place_of(piece) {
+    identical(self, old self)
+  }
 
   // Another tab can start a new tank while a piece is being dragged in this one.
   if not @pieces().has(piece) { return }

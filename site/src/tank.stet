@@ -417,6 +417,9 @@ pub fn Tank.rehome(edit self, id: Int, shelter: Int) {
   }
 
   claim every pair in old @pairs { pair.has(id) or @pairs.has(pair) }
+  claim if any fish in old @school { fish.id == id and fish.home == shelter } {
+    identical(self, old self)
+  }
 
   at = @school.find_where(fish => fish.id == id) else fail Refusal.no_such_fish
   if @school[at].home == shelter { return }
@@ -491,6 +494,7 @@ pub fn Tank.pair(edit self, first_id: Int, second_id: Int) {
 pub fn Tank.part(edit self, id: Int) {
   claim identical(self, Tank { ..old self, pairs: @pairs })
   claim @pairs == (old @pairs).filter(pair => pair.first != id and pair.second != id)
+  claim if not (old @pairs).any(pair => pair.has(id)) { identical(self, old self) }
 
   @pairs.retain(pair => not pair.has(id))
 }
