@@ -103,10 +103,11 @@ fn save() {
   if @rounds.visit is none { @saved.set(@rounds.home) }
 }
 
-// Makes one of the keeper's changes and saves it, or says why it can't be made.
+// Makes one of the keeper's changes and saves what that alters, or says why it can't be made.
 fn tend(change: fn(edit Rounds) fails Refusal) {
+  before = copy @rounds.home
   change(edit @rounds) catch refusal { return toasts.show(refusal.reason, kind: :warning) }
-  save()
+  if @rounds.home != before { save() }
 }
 
 fn tend_home(change: fn(edit Tank) fails Refusal) { tend(it => it.at_home(change)) }

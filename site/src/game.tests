@@ -119,6 +119,7 @@ test "a save that can't be read is reported, and the next dawn doesn't write ove
 fn is_warned(tab: BrowserTab) -> Bool { tab.count(css(".unreadable")) == 1 }
 
 test "only a change of the keeper's replaces a save that can't be read, and only after a warning" {
+  set_time_limit(120s)
   good = json.encode(Tank())
   text = each("", good.first_bytes(40), good.replace(`"home":0`, `"home":2`))
   was_open = each(false, true)

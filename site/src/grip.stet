@@ -9,8 +9,8 @@ const fish_girth = 17.0
 // A press that wanders less than this is still a click.
 const slack = 12.0
 
-// A piece is held at `offset` from its middle, so that it doesn't jump to the pointer.
-pub type Held = fish(id: Int) | piece(piece: Piece, offset: Point) | water
+// A piece goes as far from its `origin` as the pointer has gone, so it doesn't jump to the pointer.
+pub type Held = fish(id: Int) | piece(piece: Piece, origin: Point) | water
 
 pub data Grip { pointer: Int, held: Held, start: Point, place: Point, is_dragging: Bool = false }
 
@@ -29,7 +29,7 @@ fn held_at(place: Point, touched: Int?, school: [Fish], layout: Layout) -> Held 
   if touched is some(id) { return :fish(id) }
 
   piece = layout.piece_at(place) else return :water
-  :piece(piece, place - layout.place_of(piece))
+  :piece(piece, layout.place_of(piece))
 }
 
 fn distance_to_spine(place: Point, fish: Fish) -> F64 {

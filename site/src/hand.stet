@@ -44,7 +44,7 @@ pub fn move(event: PointerEvent) {
 
     // On a call, a shaky click would cost a change.
     if game.call is not none and not held.is_dragging { return }
-    if held.held is :piece(piece, offset) { game.move(piece, held.place - offset) }
+    if held.held is :piece(piece, origin) { game.move(piece, origin + (held.place - held.start)) }
   }
 }
 

@@ -163,6 +163,7 @@ pub fn Layout.move(edit self, piece: Piece, wanted: Point) {
   // Another tab can start a new tank while a piece is being dragged in this one.
   if not @pieces().has(piece) { return }
 
+  if wanted == @place_of(piece) { return }
   place = inside_glass(wanted)
   if not @has_room(piece, place) { return }
   match piece {
