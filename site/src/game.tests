@@ -208,3 +208,61 @@ test "asking for what's already so writes no save, whichever fish or piece it's 
     },
   )
 }
+
+fn ask_about_ada() -> BrowserTab {
+  tab = open_saved(full_tank)
+  for label in ["Ada", "Give away…"] { tab.click(label) }
+  tab
+}
+
+fn names(tab: BrowserTab) -> List<Text> { tab.texts(css(".roster .name")).sorted() }
+
+fn saved_names(tab: BrowserTab) -> List<Text> {
+  json.decode<Tank>(tab.stored(:local, "tank") else "").school.map(fish => fish.name()).sorted()
+}
+
+const tank_replaced = "That fish has gone, since another tab has started a new tank."
+
+test "an answer about one tank's Ada leaves a new tank's Ada alone, and says why" {
+  set_time_limit(120s)
+  (tab, other) = (ask_about_ada(), open_tab("/"))
+  for label in ["New tank", "Start over"] { other.click(label) }
+  answer = each("Give away", "Cancel")
+  tab.click(answer)
+  for list in [names(tab), names(other), saved_names(tab)] {
+    expect list == ["Ada", "Bo", "Cleo", "Dov"]
+  }
+
+  expect tab.is_visible(tank_replaced) == (answer == "Give away")
+}
+
+test "a gift goes ahead if another tab has given a different fish away" {
+  set_time_limit(120s)
+  (tab, other) = (ask_about_ada(), open_tab("/"))
+  for label in ["Bo", "Give away…", "Give away"] { other.click(label) }
+  tab.click("Give away")
+  for list in [names(tab), names(other), saved_names(tab)] {
+    expect list.size == 18 and not list.has("Ada") and not list.has("Bo")
+  }
+}
+
+test "an answer changes nothing if another tab has given that fish away, and says why" {
+  set_time_limit(120s)
+  (tab, other) = (ask_about_ada(), open_tab("/"))
+  for label in ["Ada", "Give away…", "Give away"] { other.click(label) }
+  text = tab.stored(:local, "tank")
+  tab.click("Give away")
+  expect tab.is_visible("That fish has left the tank.")
+  expect names(tab).size == 19 and tab.stored(:local, "tank") == text
+}
+
+test "a tab that was frozen while another started a new tank gives nothing away" {
+  tab = ask_about_ada()
+  text = json.encode(Tank(seed: 9))
+  tab.hide()
+  tab.store(:local, "tank", text, is_heard: false)
+  tab.show()
+  tab.click("Give away")
+  expect tab.stored(:local, "tank") == text
+  expect names(tab) == ["Ada", "Bo", "Cleo", "Dov"] and tab.is_visible(tank_replaced)
+}
