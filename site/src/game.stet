@@ -5,6 +5,7 @@ import widgets/toasts
 import ./calls { Call }
 import ./describe
 import ./fish { Fish, name_of }
+import ./gift { Gift }
 import ./hearing
 import ./layout { Piece }
 import ./offer { Offer }
@@ -145,10 +146,11 @@ pub fn cancel_swap() { @offer = none }
 pub action ask_to_give_away(id: Size) {
   skip if running
 
+  gift = Gift.of(@tank, id)
   question = "Give {name_of(id)} away?"
   detail = "It goes to a friend's tank, and won't come back."
   if await dialog.confirm(question, detail, accept: "Give away", is_destructive: true) {
-    tend_home(it => it.give_away(id))
+    tend_home((edit home) => gift.accept(edit home))
   }
 }
 

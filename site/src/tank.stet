@@ -75,6 +75,9 @@ pub type Tank {
   claim every method {
     if have_own_accents(old @school) { have_own_accents(@school) }
   }
+  // A tank keeps its seed, by which it's told from others, and loses a fish only as a gift.
+  claim every method { @seed == old @seed }
+  claim every pub method except [give_away] { @school.size >= old @school.size }
   // No id is used twice, so a fry can't be taken for a fish that has gone.
   claim every method {
     @next_id >= old @next_id and every fish in @school {
