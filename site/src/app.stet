@@ -22,10 +22,9 @@ import ./tank { Tank }
 // Nothing that's pressed, dragged or typed can make time pass for the voices.
 claim never uses Tank.tick except [game.keep_time]
 
-// A fish is given away only after a yes, and which fish that is was settled before the question.
+// A fish is given away only as a Gift, and only after a yes.
 claim never uses Tank.give_away except [Gift.accept]
 claim before Gift.accept(gift, _) { Gift.of returned gift and dialog.confirm returned true }
-claim before Gift.of(_, _) { not dialog.confirm called }
 
 view Page() {
   <div

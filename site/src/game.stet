@@ -150,6 +150,8 @@ pub action ask_to_give_away(id: Size) {
   question = "Give {name_of(id)} away?"
   detail = "It goes to a friend's tank, and won't come back."
   if await dialog.confirm(question, detail, accept: "Give away", is_destructive: true) {
+    // A tab that slept while the question was open may have missed a save.
+    @saved.read_again()
     tend_home((edit home) => gift.accept(edit home))
   }
 }

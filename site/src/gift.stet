@@ -1,5 +1,6 @@
 // The question of whether to give a fish away. Another tab can change the tank before it's
 // answered.
+import ./refusal { Refusal }
 import ./tank { Tank }
 
 // A new tank uses the same ids again, for other fish, so the seed says whose fish this is.
@@ -24,5 +25,6 @@ pub fn Gift.accept(self, edit tank: Tank) {
     (old tank.seed == @seed and was.id == @id) or any fish in tank.school { fish.id == was.id }
   }
 
+  if tank.seed != @seed { fail Refusal.tank_replaced }
   tank.give_away(@id)
 }

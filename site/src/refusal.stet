@@ -1,6 +1,7 @@
 // Why something that the keeper tried can't be done.
 pub table Refusal | reason: Str {
   no_such_fish    | "That fish has left the tank."
+  tank_replaced   | "That fish has gone, since another tab has started a new tank."
   shelter_is_full | "That shelter is full."
   has_moved       | "One of those fish has moved or gone, so they didn't swap."
   living_apart    | "A pair has to be two fish that share a shelter."
