@@ -1,6 +1,6 @@
 import json
 import test_tabs { BrowserTab, css, open_blank_tab, open_tab, role, wait }
-import ./briefing { drag }
+import ./briefing { dine, drag }
 
 with test_tabs
 
@@ -265,4 +265,37 @@ test "a tab that was frozen while another started a new tank gives nothing away"
   tab.click("Give away")
   expect tab.stored(:local, "tank") == text
   expect names(tab) == ["Ada", "Bo", "Cleo", "Dov"] and tab.is_visible(tank_replaced)
+}
+
+// Nell and Pia have been courting longest, and then Gus and Ada. Without Ohm 3 there's one berth.
+fn open_with_one_berth() -> BrowserTab {
+  tab = open_saved(full_tank)
+  for label in ["Ohm 3", "Give away…", "Give away"] { tab.click(label) }
+  tab
+}
+
+fn lineage_of_fry(tab: BrowserTab) -> List<Text> {
+  dine(tab)
+  expect names(tab).size == 20 and tab.has_text(css(".news"), " Quin 3 hatched.")
+  tab.click("Quin 3")
+  tab.texts(css(".portrait h2 small"))
+}
+
+test "pressing the mate that a fish already has keeps the pair's berth" {
+  set_time_limit(120s)
+  tab = open_with_one_berth()
+  for (name, mate) in [("Nell", "Pia"), ("Pia", "Nell")] {
+    tab.click(role(:button, name))
+    tab.click("Court {mate}")
+    expect tab.has_text(css(".prospects"), "If both eat, a fry hatches")
+  }
+
+  expect lineage_of_fry(tab) == ["Fry of Nell and Pia"]
+}
+
+test "a pair that parts and courts again goes last" {
+  set_time_limit(120s)
+  tab = open_with_one_berth()
+  for label in ["Nell", "Nobody", "Court Pia"] { tab.click(label) }
+  expect lineage_of_fry(tab) == ["Fry of Gus and Ada"]
 }
