@@ -196,7 +196,7 @@ test "asking for what's already so writes no save, whichever fish or piece it's 
       for fish in shown.school {
         tab.click(role(:button, fish.name()))
         tab.click(css("[aria-label=Shelter] [aria-pressed=true]"))
-        if not shown.pairs.any(pair => pair.has(fish.id)) { tab.click("Nobody") }
+        tab.click(css("[aria-label=Mate] [aria-pressed=true]"))
       }
 
       // Each is held off its middle, by a pointer that reports a move but goes nowhere.

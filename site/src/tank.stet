@@ -23,6 +23,7 @@ pub type Tank {
   pub readonly school: List<Fish>,
   pub readonly layout: Layout,
   pub readonly calendar: Calendar = Calendar {},
+  // The pair that has been courting longest comes first.
   pub readonly pairs: List<Pair> = [],
   pub readonly last_night: Night? = none,
   // This is none once every goal has been met.
@@ -75,6 +76,8 @@ pub type Tank {
   claim every method {
     if have_own_accents(old @school) { have_own_accents(@school) }
   }
+  // Whatever the keeper does, no pair gets ahead of one that goes on courting.
+  claim every pub method except [tick] { keeps_turns(old @pairs, @pairs) }
   // A tank keeps its seed, by which it's told from others, and loses a fish only as a gift.
   claim every method { @seed == old @seed }
   claim every pub method except [give_away] { @school.size >= old @school.size }
@@ -91,6 +94,19 @@ spec fn are_grown_roommates(first: Int, second: Int, school: [Fish]) -> Bool {
   first != second and any one in school {
     one.id == first and not one.is_fry and any other in school {
       other.id == second and not other.is_fry and other.home == one.home
+    }
+  }
+}
+
+// Whether each couple that's in both lines has only pairs ahead of it that were ahead before.
+spec fn keeps_turns(before: [Pair], after: [Pair]) -> Bool {
+  every turn, pair in after {
+    every old_turn, was in before {
+      if was.has(pair.first) and was.has(pair.second) {
+        every ahead in 0..turn {
+          any at in 0..old_turn { before[at] == after[ahead] }
+        }
+      }
     }
   }
 }
@@ -473,10 +489,12 @@ pub fn Tank.swap(edit self, first_id: Int, second_id: Int) {
 // Sets two roommates courting, in place of any mates that they had.
 pub fn Tank.pair(edit self, first_id: Int, second_id: Int) {
   claim succeeds == are_grown_roommates(first_id, second_id, old @school)
-  claim if fails {
+
+  // Mates stay as they are, and a new pair goes last in the line for berths.
+  claim if fails or any pair in old @pairs { pair.has(first_id) and pair.has(second_id) } {
     identical(self, old self)
   } else {
-    any pair in @pairs { pair.first == first_id and pair.second == second_id }
+    @pairs.last() is some(pair) and pair.first == first_id and pair.second == second_id
   }
 
   claim every pair in old @pairs {
