@@ -505,6 +505,7 @@ pub fn Tank.pair(edit self, first_id: Int, second_id: Int) {
   second = @fish(second_id) else fail Refusal.no_such_fish
   if first.id == second.id or first.home != second.home { fail Refusal.living_apart }
   if first.is_fry or second.is_fry { fail Refusal.too_young }
+  if @pairs.any(pair => pair.has(first_id) and pair.has(second_id)) { return }
 
   pair = Pair { first: first.id, second: second.id }
   @part(first_id)
