@@ -299,3 +299,13 @@ test "a pair that parts and courts again goes last" {
   for label in ["Nell", "Nobody", "Court Pia"] { tab.click(label) }
   expect lineage_of_fry(tab) == ["Fry of Gus and Ada"]
 }
+
+test "reading the save again for a gift undoes nothing, even what couldn't be saved" {
+  tab = open_saved(json.encode(Tank()))
+  tab.set_storage_full(each(false, true))
+  move_cleo(tab)
+  wait(4500ms)
+  for label in ["Ada", "Give away…", "Give away"] { tab.click(label) }
+  expect households(tab) == ["Moss · 1 of 4", "Reed · 2 of 4"]
+  expect tab.texts(role(:timer)) == ["Day 1 · dinner in 20 s"]
+}
