@@ -4,8 +4,7 @@ import ./layout { Piece, feeder_names, radius, shelter_names }
 import ./point { Point }
 import ./scenery { scatter }
 
-// A piece in its place. The arrow keys move it while it has the focus, which a click doesn't give
-// it.
+// A piece in its place. The arrow keys move it while it has the focus, which no click gives it.
 pub view Hanging(piece: Piece, place: Point, children: view()) {
   <g
     class="piece"
