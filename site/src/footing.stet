@@ -20,8 +20,8 @@ pub fn measure() {
 }
 
 task follow_window {
-  loop {
-    await Window.wait_for(["scroll", "resize"])
-    @scroll = 0.0
-  }
+  run while @scroll > 0.0
+
+  await Window.wait_for(["scroll", "resize"])
+  @scroll = 0.0
 }
