@@ -1,6 +1,6 @@
-import json
-import test_tabs { BrowserTab, css, open_blank_tab, open_tab, role, wait }
+import test_tabs { BrowserTab, css, open_tab, role, wait }
 import ./goals { Goal }
+import ./helpers { open_slowly, open_tank }
 import ./keeper { played }
 
 with test_tabs
@@ -66,12 +66,7 @@ test "the guide opens and closes" {
 }
 
 // Opens the page on the morning when a keeper has reached this goal.
-fn open_played(goal: Goal) -> BrowserTab {
-  tab = open_blank_tab()
-  tab.store(:local, "tank", json.encode(played(2, until: goal)))
-  tab.visit("/")
-  tab
-}
+fn open_played(goal: Goal) -> BrowserTab { open_tank(played(2, until: goal)) }
 
 test "a full tank fits a phone, with a fish chosen" {
   set_time_limit(120s)
@@ -85,8 +80,7 @@ test "a full tank fits a phone, with a fish chosen" {
 
 test "nothing that's clicked or typed at random breaks the page" {
   set_time_limit(120s)
-  tab = open_tab("/")
-  tab.set_frame_rate(4)
+  tab = open_slowly()
   tab.run_random_steps(40)
 }
 
@@ -124,10 +118,7 @@ fn open_troubled() -> BrowserTab {
   tank.serve_dinner()
   while tank.calendar.is_night() { tank.tick() }
   tank.pair(1, 2)
-  tab = open_blank_tab()
-  tab.store(:local, "tank", json.encode(tank))
-  tab.visit("/")
-  tab
+  open_tank(tank)
 }
 
 test "the keyboard can find out what the marks beside a fish's name mean" {

@@ -1,6 +1,6 @@
 // What murky water hides, anywhere on the page.
 import test_tabs { BrowserTab, css, role, wait }
-import ./briefing { dine, open_call, send }
+import ./helpers { dine, open_call, send }
 
 with test_tabs
 

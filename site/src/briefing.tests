@@ -1,48 +1,11 @@
 import json
-import test_tabs { BrowserTab, css, open_blank_tab, open_tab, role, wait }
-import ./records { after_solving }
+import test_tabs { BrowserTab, css, open_tab, role, wait }
+import ./helpers {
+  dine, drag, households, names, open_call, open_saved, open_slowly, send, start_call, tally, water,
+}
 import ./tank { Tank }
 
 with test_tabs
-
-const water = css(".aquarium")
-
-pub fn start_call(tab: BrowserTab, number: Int) {
-  tab.click("House calls")
-  tab.click("Start call {number}")
-}
-
-pub fn dine(tab: BrowserTab) {
-  tab.click("Serve dinner")
-  wait(20500ms)
-}
-
-pub fn send(tab: BrowserTab, name: Str, shelter: Str) {
-  if tab.attribute(role(:button, name), "aria-pressed") == "false" {
-    tab.click(role(:button, name))
-  }
-
-  tab.click(role(:button, shelter))
-}
-
-pub fn drag(tab: BrowserTab, from: (F64, F64), to: (F64, F64)) {
-  tab.point_at(water, from.0, from.1)
-  tab.pointer_down()
-  tab.point_at(water, to.0, to.1)
-  tab.pointer_up()
-}
-
-pub fn open_call(number: Int) -> BrowserTab {
-  tab = open_blank_tab()
-  tab.store(:local, "calls", json.encode(after_solving(number - 1)))
-  tab.visit("/")
-  tab.set_frame_rate(4)
-  start_call(tab, number)
-  tab
-}
-
-fn tally(tab: BrowserTab) -> Text { tab.texts(css(".tally")).join("") }
-fn households(tab: BrowserTab) -> List<Text> { tab.texts(css(".roster h3")) }
 
 test "a call has its own tank, with no goals, pairing, giving away or hanging" {
   tab = open_tab("/")
@@ -51,7 +14,7 @@ test "a call has its own tank, with no goals, pairing, giving away or hanging" {
   expect at_home.all(label => tab.is_visible(label))
   start_call(tab, 1)
   expect tab.is_visible("Call 1 · Marta's kitchen") and tally(tab) == "0 changes · Par 1"
-  expect tab.texts(css(".roster .name")) == ["Edie", "Finn", "Gus", "Hana"]
+  expect names(tab) == ["Edie", "Finn", "Gus", "Hana"]
   tab.click("Edie")
   tab.click("Clear the water")
   expect not at_home.any(label => tab.is_visible(label)) and tab.count(css(".spares")) == 0
@@ -107,8 +70,7 @@ fn founders(tab: BrowserTab) -> List<Text?> {
 }
 
 test "home stands still during a call, and its save isn't touched" {
-  tab = open_tab("/")
-  tab.set_frame_rate(4)
+  tab = open_slowly()
   wait(10500ms)
   before = founders(tab)
   start_call(tab, 1)
@@ -135,7 +97,7 @@ test "another tab's save doesn't disturb a call, and is there on coming home" {
   dine(tab)
   expect tab.count(css(".solution")) == 1 and other.stored(:local, "tank") == saved
   if each(true, false) { tab.click("Go home") } else { tab.reload() }
-  expect tab.texts(css(".roster .name")) == ["Bo", "Cleo", "Ada", "Dov"]
+  expect names(tab) == ["Bo", "Cleo", "Ada", "Dov"]
   expect households(tab) == ["Moss · 2 of 4", "Reed · 2 of 4"]
 }
 
@@ -148,9 +110,7 @@ test "another tab's new tank doesn't spoil a swap on a call" {
 }
 
 test "a call neither warns of a save that can't be read, nor replaces it" {
-  tab = open_blank_tab()
-  tab.store(:local, "tank", "?")
-  tab.visit("/")
+  tab = open_saved("?")
   start_call(tab, 1)
   send(tab, "Edie", "Reed")
   expect tab.count(css(".unreadable")) == 0

@@ -1,8 +1,8 @@
 import json
-import test_tabs { BrowserTab, css, open_blank_tab, open_tab, role, wait }
-import ./briefing { dine, drag, open_call, send, start_call }
+import test_tabs { BrowserTab, css, open_tab, wait }
 import ./calls { Change, answer }
 import ./fish { name_of }
+import ./helpers { dine, drag, open_call, open_slowly, send, start_call }
 import ./layout { shelter_names }
 import ./records { Records }
 import ./score { Score }
@@ -72,12 +72,6 @@ fn solve(tab: BrowserTab, changes: Int, is_by_ear: Bool) {
 
   send(tab, "Edie", "Reed")
   dine(tab)
-}
-
-fn open_slowly() -> BrowserTab {
-  tab = open_tab("/")
-  tab.set_frame_rate(4)
-  tab
 }
 
 test "the best result stays, through a reload and a new tank, and in a second tab" {

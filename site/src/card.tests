@@ -1,4 +1,5 @@
 import test_tabs { css, open_tab, wait }
+import ./helpers { dine, households, names }
 
 with test_tabs
 
@@ -26,7 +27,7 @@ test "moving a fish out ends the throb" {
   tab.click("Cleo")
   tab.click("Reed")
   wait(6s)
-  expect tab.texts(css(".roster h3")) == ["Moss · 2 of 4", "Reed · 2 of 4"]
+  expect households(tab) == ["Moss · 2 of 4", "Reed · 2 of 4"]
   expect tab.texts(css(".roster button .reading")) == ["264", "330", "264", "396"]
   expect tab.count(css(".beat")) == 0 and tab.count(css(".caution")) == 0
   expect tab.is_visible("Humming C in peace.")
@@ -44,8 +45,7 @@ test "a pair court, and their fry hatches at dawn" {
   expect tab.count(css(".heart")) == 2
   expect tab.is_visible("If both eat, a fry hatches at dawn, with the range A–C, C–E or E–G.")
 
-  tab.click("Serve dinner")
-  wait(21s)
+  dine(tab)
   expect tab.texts(css(".news")) == ["Night 1: all 4 fish ate. Edie hatched."]
   expect tab.count(css(".fish")) == 5 and tab.count(css(".heart")) == 0
   tab.click("Edie")
@@ -67,14 +67,13 @@ test "choosing a full shelter asks for a swap" {
   tab.click("Cleo")
   tab.click("Reed")
   tab.click("Court Dov")
-  tab.click("Serve dinner")
-  wait(21s)
+  dine(tab)
   tab.click("Ada")
   tab.click("Reed")
   tab.click("Bo")
   tab.click("Reed")
   expect tab.is_visible("Who trades homes with Bo?")
-  expect tab.texts(css(".roster h3")) == ["Moss · 1 of 4", "Reed · 4 of 4"]
+  expect households(tab) == ["Moss · 1 of 4", "Reed · 4 of 4"]
 }
 
 test "a fish is given away only after a yes, and the last two stay" {
@@ -89,7 +88,7 @@ test "a fish is given away only after a yes, and the last two stay" {
     tab.click("Give away")
   }
 
-  expect tab.texts(css(".roster .name")) == ["Cleo", "Dov"] and tab.count(css(".portrait")) == 0
+  expect names(tab) == ["Cleo", "Dov"] and tab.count(css(".portrait")) == 0
   tab.click("Dov")
   expect tab.is_disabled("Give away…")
 }

@@ -1,15 +1,15 @@
 import json
-import test_tabs { BrowserTab, css, open_blank_tab, open_tab, role, wait }
-import ./briefing { dine, open_call, start_call }
+import test_tabs { BrowserTab, css, open_tab, role, wait }
+import ./helpers { dine, give_away, is_pressed, open_call, open_tank, start_call, tally, water }
 import ./tank { Tank }
 
 with test_tabs
 
 test "the keeper listens wherever the water is pressed, until it's let go" {
   tab = open_tab("/")
-  tab.point_at(css(".aquarium"), 500.0, 450.0)
+  tab.point_at(water, 500.0, 450.0)
   tab.pointer_down()
-  tab.point_at(css(".aquarium"), 690.0, 300.0)
+  tab.point_at(water, 690.0, 300.0)
   expect tab.attribute(css(".ear"), "transform") == "translate(690 300)"
   tab.pointer_up()
   expect tab.count(css(".ear")) == 0
@@ -24,10 +24,6 @@ test "listening close to a fish ends when another is chosen" {
   expect tab.count(css(".ear")) == 0
   tab.click("Dov")
   expect tab.attribute("Listen close", "aria-pressed") == "false"
-}
-
-fn is_pressed(tab: BrowserTab, label: Str) -> Bool {
-  tab.attribute(label, "aria-pressed") == "true"
 }
 
 fn single_out(tab: BrowserTab, name: Str) {
@@ -45,14 +41,6 @@ fn is_singled_out(tab: BrowserTab, id: Int) -> Bool {
 
 fn is_off(tab: BrowserTab) -> Bool {
   not is_pressed(tab, "Single out") and tab.count(css(".brackets")) == 0
-}
-
-fn open_saved(tank: Tank) -> BrowserTab {
-  tab = open_blank_tab()
-  tab.store(:local, "tank", json.encode(tank))
-  tab.visit("/")
-  tab.set_frame_rate(4)
-  tab
 }
 
 test "singling out lasts until it's pressed again, and neither saves nor turns the sound on" {
@@ -81,7 +69,7 @@ test "singling out on a call costs no change, and the try is still by ear" {
   single_out(tab, "Hana")
   expect is_singled_out(tab, 7)
   tab.click("Edie")
-  expect is_singled_out(tab, 4) and tab.texts(css(".tally")) == ["0 changes · Par 1"]
+  expect is_singled_out(tab, 4) and tally(tab) == "0 changes · Par 1"
   tab.click(role(:button, "Reed"))
   always(() => is_singled_out(tab, 4), () => dine(tab))
   expect tab.texts(css(".solution")) == ["Solved by ear in 1 change, at par."]
@@ -91,14 +79,14 @@ test "singling out on a call costs no change, and the try is still by ear" {
 }
 
 fn press_water(tab: BrowserTab) {
-  tab.point_at(css(".aquarium"), 500.0, 450.0)
+  tab.point_at(water, 500.0, 450.0)
   tab.pointer_down()
 }
 
 type Ending = close | name | gift | gift_elsewhere | reload | new_tank | new_tank_elsewhere | call
 
 test "once singling out has ended, the next fish that's chosen isn't singled out" {
-  tab = open_saved(Tank())
+  tab = open_tank(Tank())
   single_out(tab, "Ada")
   expect is_singled_out(tab, 0)
   ending = each(Ending.all)
@@ -110,7 +98,7 @@ test "once singling out has ended, the next fish that's chosen isn't singled out
     }
     :gift_elsewhere => {
       other = open_tab("/")
-      for label in ["Ada", "Give away…", "Give away"] { other.click(label) }
+      give_away(other, "Ada")
     }
     :reload => tab.reload()
     :new_tank => {
@@ -137,7 +125,7 @@ test "starting a call again ends singling out, and so does coming home" {
 test "pressing on a fish singles that one out, and pressing on open water ends it" {
   tab = open_tab("/")
   single_out(tab, "Ada")
-  tab.point_at(css(".aquarium"), 690.0, 340.0)
+  tab.point_at(water, 690.0, 340.0)
   tab.pointer_down()
   tab.pointer_up()
   expect is_singled_out(tab, 3)
@@ -157,10 +145,10 @@ test "a fish can be singled out while the water is still held" {
 }
 
 test "singling out outlasts another tab's change, and on a call, its new tank" {
-  tab = open_saved(Tank())
+  tab = open_tank(Tank())
   single_out(tab, "Ada")
   other = open_tab("/")
-  for label in ["Bo", "Give away…", "Give away"] { other.click(label) }
+  give_away(other, "Bo")
   expect tab.count(css(".fish")) == 3 and is_singled_out(tab, 0)
 
   start_call(tab, 1)
@@ -173,7 +161,7 @@ test "a day and a night end just the same with a courting fish singled out" {
   var tank = Tank()
   tank.rehome(2, 1)
   tank.pair(0, 1)
-  tab = open_saved(tank)
+  tab = open_tank(tank)
   is_singled = each(false, true)
   if is_singled { single_out(tab, "Ada") }
   expect tab.stored(:local, "tank") == json.encode(tank)

@@ -1,23 +1,16 @@
 import json
-import test_tabs { BrowserTab, css, open_blank_tab, open_tab, role, wait }
-import ./briefing { dine, drag }
+import test_tabs { BrowserTab, css, open_tab, role, wait }
+import ./helpers { dine, drag, give_away, households, names, open_saved, open_tank, send }
+import ./samples { full_save }
 
 with test_tabs
-
-fn households(tab: BrowserTab) -> List<Text> { tab.texts(css(".roster h3")) }
-
-fn move_cleo(tab: BrowserTab) {
-  tab.click("Cleo")
-  tab.click("Reed")
-}
 
 test "the tank is as it was left after a reload" {
   tab = open_tab("/")
   tab.set_frame_rate(5)
-  move_cleo(tab)
+  send(tab, "Cleo", "Reed")
   tab.click("Court Dov")
-  tab.click("Serve dinner")
-  wait(21s)
+  dine(tab)
   tab.reload()
   expect households(tab) == ["Moss · 2 of 4", "Reed · 3 of 4"]
   expect tab.texts(css(".news")) == ["Night 1: all 4 fish ate. Edie hatched."]
@@ -26,7 +19,7 @@ test "the tank is as it was left after a reload" {
 
 test "two tabs tend one tank, and neither undoes the other's work" {
   (first, second) = (open_tab("/"), open_tab("/"))
-  move_cleo(first)
+  send(first, "Cleo", "Reed")
   second.click("Ada")
   second.click("Court Bo")
   first.press_in("Reed shelter", "left")
@@ -37,7 +30,7 @@ test "two tabs tend one tank, and neither undoes the other's work" {
 
 test "starting over needs a yes, and lasts" {
   tab = open_tab("/")
-  move_cleo(tab)
+  send(tab, "Cleo", "Reed")
   tab.click("New tank")
   tab.click("Cancel")
   expect households(tab) == ["Moss · 2 of 4", "Reed · 2 of 4"]
@@ -65,9 +58,7 @@ test "a save that breaks a rule isn't loaded" {
     (good.replace(`"place":{"x":310`, `"place":{"x":1e308`), 4),
     (good.first_bytes(40), 4),
   )
-  tab = open_blank_tab()
-  tab.store(:local, "tank", text)
-  tab.visit("/")
+  tab = open_saved(text)
   expect tab.count(css(".fish")) == fish_count
 }
 
@@ -89,9 +80,7 @@ test "a save is loaded only if its mates are grown roommates, each in one pair" 
     (`{"first":0,"second":1},{"first":1,"second":2}`, 4),
     (`{"first":0,"second":1},{"first":0,"second":1}`, 4),
   )
-  tab = open_blank_tab()
-  tab.store(:local, "tank", json.encode(family).replace(`"pairs":[]`, "\"pairs\":[{pairs}]"))
-  tab.visit("/")
+  tab = open_saved(json.encode(family).replace(`"pairs":[]`, "\"pairs\":[{pairs}]"))
   expect tab.count(css(".fish")) == fish_count
 }
 
@@ -107,10 +96,7 @@ test "the tank waits while its tab is hidden" {
 
 test "a save that can't be read is reported, and the next dawn doesn't write over it" {
   text = json.encode(Tank()).replace(`"accent":-6`, `"accent":99`)
-  tab = open_blank_tab()
-  tab.store(:local, "tank", text)
-  tab.visit("/")
-  tab.set_frame_rate(4)
+  tab = open_saved(text)
   wait(45s)
   expect tab.stored(:local, "tank") == text
   expect tab.has_text(role(:alert), "can't be read")
@@ -123,10 +109,7 @@ test "only a change of the keeper's replaces a save that can't be read, and only
   good = json.encode(Tank())
   text = each("", good.first_bytes(40), good.replace(`"home":0`, `"home":2`))
   was_open = each(false, true)
-  tab = open_blank_tab()
-  tab.store(:local, "tank", if was_open { good } else { text })
-  tab.visit("/")
-  tab.set_frame_rate(4)
+  tab = open_saved(if was_open { good } else { text })
   expect is_warned(tab) == not was_open
   tab.store(:local, "tank", text)
 
@@ -142,26 +125,16 @@ test "only a change of the keeper's replaces a save that can't be read, and only
   )
 
   expect tab.has_text(role(:timer), "Day 2")
-  move_cleo(tab)
+  send(tab, "Cleo", "Reed")
   expect not is_warned(tab) and tab.stored(:local, "tank.unread") == text
   tab.reload()
   expect households(tab) == ["Moss · 2 of 4", "Reed · 2 of 4"] and not is_warned(tab)
 }
 
-const full_tank: Str = embed "samples/full_tank.json"
-
 // The full tank, with an accent that no fish can have.
 fn damaged_save() -> Text {
-  (before, after) = full_tank.cut_text(`"accent":-6`)
+  (before, after) = full_save.cut_text(`"accent":-6`)
   before + `"accent":99` + (after else panic("Ada's accent is -6"))
-}
-
-fn open_saved(text: Str) -> BrowserTab {
-  tab = open_blank_tab()
-  tab.store(:local, "tank", text)
-  tab.visit("/")
-  tab.set_frame_rate(4)
-  tab
 }
 
 test "a press that changes nothing leaves a save that can't be read, and its warning" {
@@ -187,7 +160,7 @@ test "a press that changes nothing leaves a save that can't be read, and its war
 // The page's own saves are spelled another way, so any that it makes here will show.
 test "asking for what's already so writes no save, whichever fish or piece it's asked of" {
   set_time_limit(120s)
-  text = each(damaged_save(), Text(full_tank))
+  text = each(damaged_save(), Text(full_save))
   tab = open_saved(text)
   shown = json.try_decode<Tank>(text) else Tank()
   always(
@@ -210,15 +183,13 @@ test "asking for what's already so writes no save, whichever fish or piece it's 
 }
 
 fn ask_about_ada() -> BrowserTab {
-  tab = open_saved(full_tank)
+  tab = open_saved(full_save)
   for label in ["Ada", "Give away…"] { tab.click(label) }
   tab
 }
 
-fn names(tab: BrowserTab) -> List<Text> { tab.texts(css(".roster .name")).sorted() }
-
 fn saved_names(tab: BrowserTab) -> List<Text> {
-  json.decode<Tank>(tab.stored(:local, "tank") else "").school.map(fish => fish.name()).sorted()
+  json.decode<Tank>(tab.stored(:local, "tank") else "").school.map(fish => fish.name())
 }
 
 const tank_replaced = "That fish has gone, since another tab has started a new tank."
@@ -239,7 +210,7 @@ test "an answer about one tank's Ada leaves a new tank's Ada alone, and says why
 test "a gift goes ahead if another tab has given a different fish away" {
   set_time_limit(120s)
   (tab, other) = (ask_about_ada(), open_tab("/"))
-  for label in ["Bo", "Give away…", "Give away"] { other.click(label) }
+  give_away(other, "Bo")
   tab.click("Give away")
   for list in [names(tab), names(other), saved_names(tab)] {
     expect list.size == 18 and not list.has("Ada") and not list.has("Bo")
@@ -249,7 +220,7 @@ test "a gift goes ahead if another tab has given a different fish away" {
 test "an answer changes nothing if another tab has given that fish away, and says why" {
   set_time_limit(120s)
   (tab, other) = (ask_about_ada(), open_tab("/"))
-  for label in ["Ada", "Give away…", "Give away"] { other.click(label) }
+  give_away(other, "Ada")
   text = tab.stored(:local, "tank")
   tab.click("Give away")
   expect tab.is_visible("That fish has left the tank.")
@@ -269,8 +240,8 @@ test "a tab that was frozen while another started a new tank gives nothing away"
 
 // Nell and Pia have been courting longest, and then Gus and Ada. Without Ohm 3 there's one berth.
 fn open_with_one_berth() -> BrowserTab {
-  tab = open_saved(full_tank)
-  for label in ["Ohm 3", "Give away…", "Give away"] { tab.click(label) }
+  tab = open_saved(full_save)
+  give_away(tab, "Ohm 3")
   tab
 }
 
@@ -301,11 +272,11 @@ test "a pair that parts and courts again goes last" {
 }
 
 test "reading the save again for a gift undoes nothing, even what couldn't be saved" {
-  tab = open_saved(json.encode(Tank()))
+  tab = open_tank(Tank())
   tab.set_storage_full(each(false, true))
-  move_cleo(tab)
+  send(tab, "Cleo", "Reed")
   wait(4500ms)
-  for label in ["Ada", "Give away…", "Give away"] { tab.click(label) }
+  give_away(tab, "Ada")
   expect households(tab) == ["Moss · 1 of 4", "Reed · 2 of 4"]
   expect tab.texts(role(:timer)) == ["Day 1 · dinner in 20 s"]
 }

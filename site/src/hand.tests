@@ -1,20 +1,9 @@
 import json
-import test_tabs { BrowserTab, becomes_true, css, open_blank_tab, open_tab, wait }
-import ./briefing { open_call }
+import test_tabs { BrowserTab, becomes_true, css, open_tab, wait }
+import ./helpers { drag, households, names, open_call, open_saved, open_tank, tally, water }
 import ./tank { Tank }
 
 with test_tabs
-
-const water = css(".aquarium")
-
-fn drag(tab: BrowserTab, from: (F64, F64), to: (F64, F64)) {
-  tab.point_at(water, from.0, from.1)
-  tab.pointer_down()
-  tab.point_at(water, to.0, to.1)
-  tab.pointer_up()
-}
-
-fn households(tab: BrowserTab) -> List<Text> { tab.texts(css(".roster h3")) }
 
 fn place(tab: BrowserTab, piece: Str) -> Text? {
   tab.attribute(css("[aria-label='{piece}']"), "transform")
@@ -34,7 +23,7 @@ test "a fish that's dragged to a shelter moves in, and one that's dropped elsewh
   drag(tab, (310.0, 398.0), (1100.0, 700.0))
   expect households(tab) == ["Moss · 3 of 4", "Reed · 1 of 4"]
   drag(tab, (310.0, 398.0), (690.0, 380.0))
-  expect tab.texts(css(".roster .name")) == ["Ada", "Bo", "Cleo", "Dov"]
+  expect names(tab) == ["Ada", "Bo", "Cleo", "Dov"]
   expect households(tab) == ["Moss · 2 of 4", "Reed · 2 of 4"]
 }
 
@@ -100,21 +89,17 @@ test "a fish that's led to a full shelter swaps with the resident that the keepe
   crowded.rehome(2, 0)
   while crowded.calendar.seconds_left() > 10 { crowded.tick() }
 
-  tab = open_blank_tab()
-  tab.store(:local, "tank", json.encode(crowded))
-  tab.visit("/")
+  tab = open_tank(crowded)
   drag(tab, (690.0, 340.0), (310.0, 370.0))
-  expect tab.texts(css(".roster .name")) == ["Ada", "Bo", "Cleo", "Edie", "Dov"]
+  expect names(tab) == ["Ada", "Bo", "Cleo", "Edie", "Dov"]
   tab.click("Swap with Bo")
-  expect tab.texts(css(".roster .name")) == ["Ada", "Cleo", "Dov", "Edie", "Bo"]
+  expect names(tab) == ["Ada", "Cleo", "Dov", "Edie", "Bo"]
   expect households(tab) == ["Moss · 4 of 4", "Reed · 1 of 4"]
 }
 
 test "a drag ends quietly if another tab starts over in the middle of it" {
   bigger = json.encode(Tank()).replace(`"shelters":[`, `"shelters":[{"x":500,"y":120},`)
-  tab = open_blank_tab()
-  tab.store(:local, "tank", bigger)
-  tab.visit("/")
+  tab = open_saved(bigger)
   tab.point_at(water, 690.0, 400.0)
   tab.pointer_down()
   tab.store(:local, "tank", json.encode(Tank()))
@@ -122,8 +107,6 @@ test "a drag ends quietly if another tab starts over in the middle of it" {
   tab.pointer_up()
   expect tab.count(css(".shelter")) == 2 and place(tab, "Reed shelter") == "translate(690 340)"
 }
-
-fn tally(tab: BrowserTab) -> Text { tab.texts(css(".tally")).join("") }
 
 test "after a click on a fish, Down scrolls the page, and leaves her shelter alone" {
   tab = open_call(1)

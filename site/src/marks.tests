@@ -1,15 +1,15 @@
 import json
 import test_tabs { css, open_blank_tab }
 import ./hearing { jams }
+import ./helpers { open_stored }
+import ./samples { full_tank }
 import ./tank { Tank }
 
 with test_tabs
 
-const full_tank: Str = embed "samples/full_tank.json"
-
 // Two full shelters now share a feeder, and five pairs of fish are jammed at once.
 fn crowded_tank() -> Tank {
-  var tank = json.decode<Tank>(full_tank)
+  var tank = full_tank()
   tank.move(:feeder(2), Point { x: 900.0, y: 455.0 })
   tank.serve_dinner()
   while jams(tank.school, tank.layout).size < 5 { tank.tick() }
@@ -17,10 +17,9 @@ fn crowded_tank() -> Tank {
 }
 
 test "every throb has a label, which covers no other and no name" {
-  tab = open_blank_tab()
-  if each(false, true) { tab.add_touch_screen() }
-  tab.store(:local, "tank", json.encode(crowded_tank()))
-  tab.visit("/")
+  blank = open_blank_tab()
+  if each(false, true) { blank.add_touch_screen() }
+  tab = open_stored(blank, "tank", json.encode(crowded_tank()))
   tab.click("Cleo")
   for (width, height) in [(1280, 800), (601, 800), (360, 800), (740, 360)] {
     tab.resize(width, height)

@@ -1,5 +1,5 @@
-import json
 import ./calls { Call }
+import ./samples { full_tank }
 
 test "each fish is heard at its own pitch, on its own side of the tank" {
   heard = tones(Tank().school)
@@ -29,10 +29,8 @@ test "on call 1, Hana is singled out on the right, and Edie just as strongly on 
   expect hana[3].pitch == 264_03 and hana[3].pan > 0.0 and edie[0].pan < 0.0
 }
 
-const full_tank: Str = embed "samples/full_tank.json"
-
 test "any of twenty fish is ten times as strong as the rest, through a day and a night" {
-  var tank = json.decode<Tank>(full_tank)
+  var tank = full_tank()
   expect tank.school.size == 20
   for _ in 0..44 {
     for _ in 0..60 { tank.tick() }

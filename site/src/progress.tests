@@ -1,11 +1,7 @@
-import test_tabs { BrowserTab, css, open_tab, role, wait }
+import test_tabs { css, open_tab, role }
+import ./helpers { dine }
 
 with test_tabs
-
-fn dine(tab: BrowserTab) {
-  tab.click("Serve dinner")
-  wait(21s)
-}
 
 test "a throbbing night meets no goal" {
   tab = open_tab("/")

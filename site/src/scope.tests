@@ -1,5 +1,6 @@
 import json
-import test_tabs { BrowserTab, css, open_blank_tab, open_tab, wait }
+import test_tabs { BrowserTab, css, open_tab, wait }
+import ./helpers { open_saved, send }
 import ./tank { Tank }
 
 with test_tabs
@@ -29,12 +30,6 @@ test "the scope draws a 6 Hz throb with six pinches, and names the chord once it
   expect tab.count(css(".ribbon")) == 3 and pinches(tab) == 0
 }
 
-fn send(tab: BrowserTab, name: Str, shelter: Str) {
-  tab.click(name)
-  tab.click(shelter)
-  tab.click("Close")
-}
-
 test "a fish that's left alone out of tune is named, until it has company" {
   tab = open_tab("/")
   tab.set_frame_rate(5)
@@ -57,9 +52,7 @@ test "a lonely fish is named only if it's out of tune, and nobody is jammed" {
   (pitch, is_jammed, count) = each((39596, false, 0), (39700, true, 0), (39700, false, 1))
   var tank = Tank()
   if not is_jammed { tank.give_away(2) }
-  tab = open_blank_tab()
-  tab.store(:local, "tank", json.encode(tank).replace("39596", "{pitch}"))
-  tab.visit("/")
+  tab = open_saved(json.encode(tank).replace("39596", "{pitch}"))
   wait(1s)
   expect tab.count(css(".lonely"), showing: "Dov is alone") == count
   expect tab.count(css(".lonely")) == count

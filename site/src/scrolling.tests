@@ -2,26 +2,20 @@
 import json
 import random
 import test_tabs { BoundingBox, BrowserTab, css, open_blank_tab, wait }
-import ./briefing { start_call }
+import ./helpers { open_stored, start_call, tally, water }
 import ./point { Point }
 import ./records { after_solving }
 
 with test_tabs
 
-const water = css(".aquarium")
 const whole_page = css("html")
 
 fn open_screen(width: Int, height: Int, is_touch: Bool) -> BrowserTab {
   tab = open_blank_tab()
   if is_touch { tab.add_touch_screen() }
   tab.resize(width, height)
-  tab.store(:local, "calls", json.encode(after_solving(7)))
-  tab.visit("/")
-  tab.set_frame_rate(4)
-  tab
+  open_stored(tab, "calls", json.encode(after_solving(7)))
 }
-
-fn tally(tab: BrowserTab) -> Text { tab.texts(css(".tally")).join("") }
 
 // Scrolls until the tank's top edge is this far below the window's, or as near as the page allows.
 fn bring_tank_to(tab: BrowserTab, top: F64) {

@@ -1,9 +1,10 @@
 import random
 import test_tabs { BrowserTab, open_tab }
+import ./helpers { is_pressed }
 
 with test_tabs
 
-fn is_sounding(tab: BrowserTab) -> Bool { tab.attribute("Sound", "aria-pressed") == "true" }
+fn is_sounding(tab: BrowserTab) -> Bool { is_pressed(tab, "Sound") }
 
 test "listening in a second tab silences the first, so no fish is played twice" {
   first = open_tab("/")

@@ -1,5 +1,6 @@
 import json
-import test_tabs { BrowserTab, css, open_blank_tab, open_tab, role, wait }
+import test_tabs { BrowserTab, css, open_tab, role, wait }
+import ./helpers { give_away, names, open_tank }
 import ./tank { packed_tank }
 
 with test_tabs
@@ -8,15 +9,12 @@ const as_it_was: List<Text> = ["Ada", "Bo", "Edie", "Finn", "Cleo", "Dov", "Gus"
 const courting: List<Text> = ["Ada", "Bo", "Edie", "Finn", "Cleo", "Dov"]
 
 fn send_ada_to_reed() -> BrowserTab {
-  tab = open_blank_tab()
-  tab.store(:local, "tank", json.encode(packed_tank()))
-  tab.visit("/")
+  tab = open_tank(packed_tank())
   tab.click("Ada")
   tab.click("Reed")
   tab
 }
 
-fn names(tab: BrowserTab) -> List<Text> { tab.texts(css(".roster .name")) }
 fn suitors(tab: BrowserTab) -> List<Text> { tab.texts(css(".name:has(.courting)")) }
 
 test "a swap trades two fish's homes, ends their courtships alone, and is saved" {
@@ -40,7 +38,7 @@ test "cancelling a swap changes nothing, and saves nothing" {
 
 test "an answer changes nothing if another tab has given the resident away" {
   (tab, other) = (send_ada_to_reed(), open_tab("/"))
-  for label in ["Cleo", "Give away…", "Give away"] { other.click(label) }
+  give_away(other, "Cleo")
   tab.click("Swap with Cleo")
   expect tab.is_visible("One of those fish has moved or gone, so they didn't swap.")
   expect names(tab) == ["Ada", "Bo", "Edie", "Finn", "Dov", "Gus", "Hana"]
@@ -56,7 +54,7 @@ test "nor if another tab has moved the fish out and back" {
 
 test "a swap goes ahead if another tab has changed only other things" {
   (tab, other) = (send_ada_to_reed(), open_tab("/"))
-  for label in ["Hana", "Give away…", "Give away"] { other.click(label) }
+  give_away(other, "Hana")
   tab.click("Swap with Cleo")
   expect names(other) == ["Bo", "Cleo", "Edie", "Finn", "Ada", "Dov", "Gus"]
 }

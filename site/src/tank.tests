@@ -1,6 +1,7 @@
 import ./describe
 import ./fish { Appetite }
 import ./range { forecast }
+import ./samples { full_tank }
 import ./voice { ticks_a_second }
 
 fn Tank.run(edit self, seconds: Int) {
@@ -233,16 +234,13 @@ test "a shelter can be hung only once it has been earned, and only once" {
   expect tank.layout.shelters.size == 3
 }
 
-// The first release saved this after 43 nights of play. test/sound_full.mjs listens to it.
-const full_tank: Str = embed "samples/full_tank.json"
-
 test "a full tank that the first release saved still loads" {
-  tank = json.decode<Tank>(full_tank)
+  tank = full_tank()
   expect (tank.school.size, tank.pairs.size, tank.layout.pieces().size) == (20, 6, 8)
 }
 
 test "an older save, whose fish share accents, gives a fry one of its own" {
-  var tank = json.decode<Tank>(full_tank)
+  var tank = full_tank()
   tank.give_away(tank.school[19].id)
   for edit fish in tank.school { fish.appetite = :fed }
   tank.next_id += each(0..13)
@@ -265,7 +263,7 @@ fn Tank.is_promised_a_fry(self, fish: Fish) -> Bool {
 }
 
 test "six pairs aren't all promised the last berth" {
-  var tank = json.decode<Tank>(full_tank)
+  var tank = full_tank()
   tank.give_away(tank.school[19].id)
   expect tank.pairs.size == 6 and tank.school.count(fish => tank.is_promised_a_fry(fish)) == 2
   last = tank.fish(tank.pairs[5].first) else panic("no such fish")
@@ -275,7 +273,7 @@ test "six pairs aren't all promised the last berth" {
 type Gifts = List<u8> where it.size <= 8
 
 test "a card promises a fry just if one hatches when everyone eats" (gifts: Gifts) {
-  var tank = json.decode<Tank>(full_tank)
+  var tank = full_tank()
   for gift in gifts { tank.give_away(tank.school[gift % tank.school.size].id) }
   evening = copy tank
   for edit fish in tank.school { fish.clear_ticks = 180 }
