@@ -1,6 +1,6 @@
 // What murky water hides, anywhere on the page.
 import test_tabs { BrowserTab, css, role, wait }
-import ./helpers { dine, open_call, send }
+import ./helpers { dine, open_call, send, start_call }
 
 with test_tabs
 
@@ -46,8 +46,7 @@ test "murky water hides all that clearing it shows, until the keeper starts agai
     tab.click("Start again")
   } else {
     tab.click("Go home")
-    tab.click("House calls")
-    tab.click("Start call 5")
+    start_call(tab, 5)
   }
 
   wait(1s)
