@@ -12,7 +12,7 @@ function prepare() {
   };
 }
 
-await withPage(prepare, async run => {
+await withPage([prepare], async run => {
   const isTaken = press => run(`isTaken(${JSON.stringify(press)})`);
   for (const key of ["ArrowLeft", "ArrowRight", "ArrowUp", "ArrowDown"]) {
     assert.ok(await isTaken({ key }), `${key} wasn't taken`);

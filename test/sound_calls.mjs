@@ -1,11 +1,10 @@
 #!/usr/bin/env node
 // Listens as the keeper goes out on calls and comes home.
 import assert from "node:assert/strict";
-import { readFileSync } from "node:fs";
 import { withPage } from "./support/chromium.mjs";
-import { expectSingledOut, expectTones, prepare } from "./support/tap.mjs";
-
-const fullTank = readFileSync("site/src/samples/full_tank.json", "utf8");
+import { takeControl } from "./support/controls.mjs";
+import { fullTank } from "./support/samples.mjs";
+import { addTap, expectSingledOut, expectTones } from "./support/tap.mjs";
 
 // This runs in the page. It numbers the oscillators, and gives where each was last sent.
 function watch() {
@@ -23,13 +22,9 @@ function watch() {
   }));
 }
 
-await withPage(`() => [${prepare}, ${watch}].forEach(step => step())`, async run => {
+await withPage([takeControl, addTap, watch], async run => {
   const tones = () => run("tones()");
-
-  // No time passes in the tank for these.
-  async function press(...labels) {
-    for (const label of labels) await run(`press(${JSON.stringify(label)}, 0)`);
-  }
+  const press = (...labels) => run(`press(...${JSON.stringify(labels)})`);
 
   // Every tone fades out where it was, and the next tank's fish get tones of their own.
   async function travel(labels, fishCount) {
@@ -94,11 +89,7 @@ await withPage(`() => [${prepare}, ${watch}].forEach(step => step())`, async run
   expectTones(await travel(["Go home"], 4), founders);
 
   // This tank has fish with the same ids as call 1's.
-  await run(`new Promise(resolve => {
-    addEventListener("storage", () => setTimeout(resolve), { once: true });
-    const other = document.body.appendChild(document.createElement("iframe"));
-    other.contentWindow.localStorage.setItem("tank", ${JSON.stringify(fullTank)});
-  })`);
+  await run(`saveInAnotherTab(${JSON.stringify(fullTank)})`);
   await travel(["House calls", "Start call 1"], 4);
   await travel(["Go home"], 20);
 });

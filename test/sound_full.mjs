@@ -1,11 +1,9 @@
 #!/usr/bin/env node
 // Listens to twenty fish, by day and by night, and as one tank takes another's place.
 import assert from "node:assert/strict";
-import { readFileSync } from "node:fs";
 import { expectOnlyTheFish, sizesIn, whoEver } from "./support/model.mjs";
+import { fullTank } from "./support/samples.mjs";
 import { record } from "./support/studio.mjs";
-
-const fullTank = JSON.parse(readFileSync("site/src/samples/full_tank.json"));
 
 const recording = await record(async fullTank => {
   await press("Ada");
@@ -26,12 +24,12 @@ const recording = await record(async fullTank => {
   // The tones keep up with the tank while the sound is off.
   await press("Sound");
   await advance(30);
-  for (const label of ["Give away…", "Give away"]) await press(label);
+  await press("Give away…", "Give away");
   await advance(6);
   await press("Sound");
   await advance(60);
 
-  for (const label of ["New tank", "Start over"]) await press(label);
+  await press("New tank", "Start over");
   await advance(2 * 60);
 
   // This tab is hidden when the other one saves.

@@ -9,7 +9,7 @@ const recording = await record(async () => {
 
   // Ada and Cleo throb, and one of them slides away.
   await advance(4 * 60);
-  for (const label of ["Cleo", "Reed", "Court Dov"]) await press(label);
+  await press("Cleo", "Reed", "Court Dov");
   await advance(6 * 60);
   await press("Serve dinner");
   await advance(24 * 60);

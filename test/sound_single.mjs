@@ -2,16 +2,14 @@
 // Listens to fish that are singled out, among the founders and then among twenty. The model eases
 // every change of level, so a click or a late change would be left over.
 import assert from "node:assert/strict";
-import { readFileSync } from "node:fs";
 import { expectOnlyTheFish, sizesIn, whoEver } from "./support/model.mjs";
+import { fullTank } from "./support/samples.mjs";
 import { record } from "./support/studio.mjs";
-
-const fullTank = JSON.parse(readFileSync("site/src/samples/full_tank.json"));
 
 const recording = await record(async fullTank => {
   // Presses these buttons, and listens for this many ticks with that fish singled out, or none.
   async function hear(labels, id, ticks) {
-    for (const label of labels) await press(label);
+    await press(...labels);
     expectSingled(id);
     await advance(ticks);
   }

@@ -35,8 +35,9 @@ function connect(browser) {
   });
 }
 
-// Runs `prepare` in the page before it loads. `steps` gets a function that evaluates code there.
-export async function withPage(prepare, steps) {
+// Runs each of `preparations` in the page before it loads. `steps` gets a function that evaluates
+// code there.
+export async function withPage(preparations, steps) {
   const server = await serve(process.env.SITE);
   const profile = mkdtempSync(join(tmpdir(), "tank-"));
   const flags = ["--headless", "--remote-debugging-pipe", "--mute-audio", `--user-data-dir=${profile}`];
@@ -58,7 +59,8 @@ export async function withPage(prepare, steps) {
     const { targetId } = await send("Target.createTarget", { url: "about:blank" });
     const { sessionId } = await send("Target.attachToTarget", { targetId, flatten: true });
     await send("Page.enable", {}, sessionId);
-    await send("Page.addScriptToEvaluateOnNewDocument", { source: `(${prepare})()` }, sessionId);
+    const source = preparations.map(prepare => `(${prepare})();`).join("\n");
+    await send("Page.addScriptToEvaluateOnNewDocument", { source }, sessionId);
     await send("Page.navigate", { url: `http://127.0.0.1:${server.address().port}/` }, sessionId);
     await steps(async expression => {
       const options = { expression, awaitPromise: true, returnByValue: true, userGesture: true };

@@ -1,20 +1,17 @@
 // Records a running tank. The page gets an audio context that renders only when it's told to, so
 // each tick of the tank is exactly a sixtieth of a second of sound, however slow the machine is.
 import { withPage } from "./chromium.mjs";
+import { takeControl } from "./controls.mjs";
 
 // Web Audio renders 128 samples at a time.
 export const samplesPerTick = 256;
 
-// This runs in the page.
-function prepare(samplesPerTick) {
+// This runs in the page, after takeControl.
+function addStudio(samplesPerTick) {
   const rate = 60 * samplesPerTick, longestSeconds = 40;
-  const pause = () => new Promise(resolve => setTimeout(resolve));
-  const find = (selector, label) => [...document.querySelectorAll(selector)]
-    .find(element => (element.ariaLabel ?? element.textContent).trim() === label);
   const moments = [];
-  let frames = [], now = 0, context, rendered, ear = null, single = null;
+  let context, rendered, ear = null, single = null;
 
-  window.requestAnimationFrame = callback => frames.push(callback);
   window.AudioContext = function () {
     if (context) throw Error("the page opened a second audio context");
     context = new OfflineAudioContext(2, longestSeconds * rate, rate);
@@ -28,15 +25,16 @@ function prepare(samplesPerTick) {
   window.readTank = () => {
     localStorage.removeItem("tank");
     for (const key of ["ArrowDown", "ArrowUp"]) {
-      find(".piece", "Reed shelter").dispatchEvent(new KeyboardEvent("keydown", { key, bubbles: true }));
+      const event = new KeyboardEvent("keydown", { key, bubbles: true });
+      findLabeled(".piece", "Reed shelter").dispatchEvent(event);
     }
     return JSON.parse(localStorage.tank);
   };
 
   // Renders one tick of sound, and notes what was in the tank meanwhile.
   async function listen(school) {
-    const isOn = find("button", "Sound").ariaPressed === "true";
-    const volume = isOn ? Number(find("input", "Volume").value) : 0;
+    const isOn = findLabeled("button", "Sound").ariaPressed === "true";
+    const volume = isOn ? Number(findLabeled("input", "Volume").value) : 0;
     moments.push({ school, ear, single, volume });
     const suspended = context.suspend((moments.length * samplesPerTick - 1) / rate);
     if (rendered) await resume(); else rendered = context.startRendering();
@@ -45,9 +43,7 @@ function prepare(samplesPerTick) {
 
   window.advance = async ticks => {
     for (let tick = 0; tick < ticks; tick++) {
-      now += 1000 / 60;
-      for (const callback of frames.splice(0)) callback(now);
-      await pause();
+      await runFrame(1);
       if (context) await listen(readTank().school);
     }
   };
@@ -57,31 +53,15 @@ function prepare(samplesPerTick) {
     for (let tick = 0; tick < ticks; tick++) await listen(JSON.parse(localStorage.tank).school);
   };
 
-  window.press = async label => {
-    while (!find("button", label)) await pause();
-    find("button", label).click();
-    await pause();
-  };
-
   window.setVolume = async percent => {
-    find("input", "Volume").value = percent;
-    find("input", "Volume").dispatchEvent(new Event("input", { bubbles: true }));
-    await pause();
+    findLabeled("input", "Volume").value = percent;
+    findLabeled("input", "Volume").dispatchEvent(new Event("input", { bubbles: true }));
+    await pause(0);
   };
 
   // Tells the recording which fish the keeper is listening close to, or has singled out.
   window.expectEarAt = id => { ear = id; };
   window.expectSingled = id => { single = id; };
-
-  // To the browser, a frame's write is another tab's.
-  window.saveInAnotherTab = async tank => {
-    const other = document.body.appendChild(document.createElement("iframe"));
-    const heard = new Promise(resolve => addEventListener("storage", resolve, { once: true }));
-    other.contentWindow.localStorage.setItem("tank", JSON.stringify(tank));
-    await heard;
-    await pause();
-    other.remove();
-  };
 
   window.finish = async () => {
     await resume();
@@ -95,7 +75,7 @@ function prepare(samplesPerTick) {
 // and has a moment for each tick.
 export async function record(scene, ...args) {
   let recording;
-  await withPage(`() => (${prepare})(${samplesPerTick})`, async run => {
+  await withPage([takeControl, `() => (${addStudio})(${samplesPerTick})`], async run => {
     await run(`(${scene})(...${JSON.stringify(args)})`);
     recording = JSON.parse(await run("finish()"));
   });

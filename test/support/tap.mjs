@@ -1,28 +1,13 @@
 // Taps what the page plays in real time, while its tank is held still.
 import assert from "node:assert/strict";
 
-// This runs in the page. It takes over the frames, so that the tank stands still while it's recorded.
-export function prepare() {
-  const pause = ms => new Promise(resolve => setTimeout(resolve, ms));
-  let frames = [], now = 0, tap;
+// This runs in the page, after takeControl.
+export function addTap() {
+  let tap;
   window.oscillators = new Set();
-  window.requestAnimationFrame = callback => frames.push(callback);
 
   window.advance = async (ticks, ticksAFrame = 1) => {
-    for (let tick = 0; tick < ticks; tick += ticksAFrame) {
-      now += ticksAFrame * 1000 / 60;
-      for (const callback of frames.splice(0)) callback(now);
-      await pause(0);
-    }
-  };
-
-  window.press = async (label, ticks = 2) => {
-    const isWanted = button => (button.ariaLabel ?? button.textContent).trim() === label;
-    const find = () => [...document.querySelectorAll("button")].find(isWanted);
-    while (!find()) await pause(20);
-    find().click();
-    await pause(0);
-    await advance(ticks);
+    for (let tick = 0; tick < ticks; tick += ticksAFrame) await runFrame(ticksAFrame);
   };
 
   const connect = AudioNode.prototype.connect;
