@@ -1,5 +1,6 @@
-import test_tabs { css, open_tab, wait }
-import ./helpers { dine, households, names }
+import test_tabs { css, open_tab, role, wait }
+import ./helpers { dine, households, names, open_saved }
+import ./samples { full_save }
 
 with test_tabs
 
@@ -121,4 +122,18 @@ test "the card's buttons fit a phone and a desk, and the keyboard can single a f
   expect tab.is_focused("Single out")
   tab.press("enter")
   expect tab.attribute("Single out", "aria-pressed") == "true"
+}
+
+test "in the full tank, a card says whose child a fish is, and why it can have no fry" {
+  tab = open_saved(full_save)
+  for (name, lineage, prospects) in [
+    ("Ada", "Founder", "Every shelter is full, so no fry can hatch."),
+    ("Gus", "Child of Bo and Ada", "Every shelter is full, so no fry can hatch."),
+    ("Ohm 3", "Fry of Hana and Ada", "A fry can court once it has had a dinner."),
+  ] {
+    tab.click(role(:button, name))
+    expect tab.texts(css(".portrait h2 small, .prospects")) == [lineage, prospects]
+  }
+
+  expect tab.texts(css("[aria-label=Mate] button")) == ["Nobody"]
 }

@@ -70,3 +70,13 @@ test "reading the save again for a gift undoes nothing, even what couldn't be sa
   expect households(tab) == ["Moss · 1 of 4", "Reed · 2 of 4"]
   expect tab.texts(role(:timer)) == ["Day 1 · dinner in 20 s"]
 }
+
+test "a gift is refused if another tab has left only two fish, and the page says why" {
+  tab = open_tank(Tank())
+  for label in ["Ada", "Give away…"] { tab.click(label) }
+  other = open_tab("/")
+  for name in ["Bo", "Cleo"] { give_away(other, name) }
+  tab.click("Give away")
+  expect tab.is_visible("The tank needs its last two fish.")
+  for list in [names(tab), names(other), saved_names(tab)] { expect list == ["Ada", "Dov"] }
+}

@@ -190,3 +190,26 @@ test "whatever the pointer has done, an arrow moves just the piece that's ringed
     expect pieces.filter(piece => before.get(piece) != some(place(tab, piece))) == ringed
   }
 }
+
+test "an arrow moves a piece with Shift held too, and moving it back has still cost a change" {
+  tab = open_call(1)
+  tab_to_reed(tab)
+  tab.press("shift+right")
+  expect place(tab, "Reed shelter") == "translate(740 360)"
+  tab.press("left")
+  expect place(tab, "Reed shelter") == "translate(720 360)" and tally(tab) == "1 change · Par 1"
+}
+
+test "a dragged fish is let go at once when the window loses the focus, and stays at home" {
+  tab = open_tab("/")
+  tab.point_at(water, 310.0, 398.0)
+  tab.pointer_down()
+  tab.point_at(water, 690.0, 380.0)
+  expect tab.count(css(".lead")) == 1
+  tab.hide()
+  expect tab.count(css(".lead")) == 0
+  tab.show()
+  tab.pointer_up()
+  expect tab.texts(css(".name-tag")) == ["Cleo"] and tab.stored(:local, "tank") is none
+  expect households(tab) == ["Moss · 3 of 4", "Reed · 1 of 4"]
+}

@@ -1,5 +1,10 @@
-import test_tabs { css, open_tab, role }
-import ./helpers { dine }
+import json
+import test_tabs { css, open_tab, role, wait }
+import ./helpers { dine, open_saved }
+import ./layout { Layout }
+import ./point { Point }
+import ./samples { full_save }
+import ./tank { Tank }
 
 with test_tabs
 
@@ -34,4 +39,30 @@ test "following the page's advice meets two goals, and earns a shelter" {
   expect tab.is_visible(role(:img, "2 of 6 goals met"))
   tab.click("Hang a shelter")
   expect tab.count(css(".shelter")) == 3 and not tab.is_visible("Hang a shelter")
+}
+
+test "the full tank has met every goal" {
+  tab = open_saved(full_save)
+  expect tab.texts(css(".aim b, .request")) == ["A perfect tank", "You've met every goal."]
+}
+
+// No place in this tank is clear of all seven pieces.
+fn save_with_no_gap() -> Text {
+  shelters = [180.0, 400.0, 600.0, 820.0].map(x => Point { x, y: 350.0 })
+  feeders = [220.0, 500.0, 780.0].map(x => Point { x, y: 180.0 })
+  json.encode(Tank())
+    .replace(json.encode(Layout()), json.encode(Layout.of(shelters, feeders)))
+    .replace(`"goal":"peace"`, `"goal":"chord"`)
+}
+
+test "a shelter that has no gap isn't hung, and the page says why" {
+  tab = open_saved(save_with_no_gap())
+  expect tab.is_visible("The whole chord")
+
+  // Any save would show, since the clock has moved on.
+  wait(1s)
+  tab.click("Hang a shelter")
+  expect tab.is_visible("There's no gap for it. Move the others closer together first.")
+  expect tab.is_visible("Hang a shelter") and tab.count(css(".shelter")) == 4
+  expect tab.stored(:local, "tank") == save_with_no_gap()
 }
