@@ -16,6 +16,19 @@ pub fn mate_of(id: Int, pairs: [Pair]) -> Size? {
   if pair.first == id { pair.second } else { pair.first }
 }
 
+// Whether each couple that's in both lines has only pairs ahead of it that were ahead before.
+pub spec fn keeps_turns(before: [Pair], after: [Pair]) -> Bool {
+  every turn, pair in after {
+    every old_turn, was in before {
+      if was.has(pair.first) and was.has(pair.second) {
+        every ahead in 0..turn {
+          any at in 0..old_turn { before[at] == after[ahead] }
+        }
+      }
+    }
+  }
+}
+
 // The mate that a fish would chirp to at this moment. One calls three times, and the other answers
 // twice. Pairs court only by day, and each keeps its own time.
 pub fn serenaded_by(id: Int, pairs: [Pair], calendar: Calendar) -> Int? {
