@@ -34,16 +34,21 @@ pub type Tank {
   // This decides what each fry inherits. Each new tank draws its own.
   pub readonly seed: Int,
 }
+  // These are true of any tank, and a save that breaks one isn't loaded.
+  //
+  // It has at least two fish, in the order of their ids.
   claim @school.size >= 2
   claim every fish in @school { fish.id < @next_id }
-  claim every fish in @school { fish.home < @layout.shelters.size }
-  claim every fish in @school { 0 <= fish.clear_ticks <= @calendar.ticks }
-  claim every fish in @school { fish.body.is_in_water() }
   // allow(slow-guard): A tank has berths for only twenty fish.
   claim every later in 0..@school.size {
     every earlier in 0..later { @school[earlier].id < @school[later].id }
   }
-  // allow(slow-guard): It has at most five shelters.
+  // Each fish is in the water, and has been clear for no longer than the tank has run.
+  claim every fish in @school { fish.body.is_in_water() }
+  claim every fish in @school { 0 <= fish.clear_ticks <= @calendar.ticks }
+  // Each fish lives in a shelter, and none is overfull.
+  claim every fish in @school { fish.home < @layout.shelters.size }
+  // allow(slow-guard): There are at most five shelters.
   claim every shelter in 0..@layout.shelters.size {
     @school.count(fish => fish.home == shelter) <= berths
   }
@@ -56,30 +61,9 @@ pub type Tank {
       i == j or not (other.has(pair.first) or other.has(pair.second))
     }
   }
-  // Nothing that the keeper does can touch a voice. Only the passing of time can.
-  claim every method except [tick] {
-    every fish in @school {
-      every was in old @school {
-        if was.id == fish.id { identical(fish.voice, was.voice) }
-      }
-    }
-  }
-  // The keeper can't add a fish, or change anything about one but its home.
-  claim every pub method except [tick] {
-    every fish in @school {
-      any was in old @school { identical(fish, Fish { ..was, home: fish.home }) }
-    }
-  }
-  // Nor can the keeper lengthen a night, or cut it short.
-  claim every pub method except [tick] {
-    if (old @calendar).is_night() { @calendar == old @calendar }
-  }
-  // Fish come to share an accent only by way of an older save, which may have some that do.
-  claim every method {
-    if have_own_accents(old @school) { have_own_accents(@school) }
-  }
-  // Whatever the keeper does, no pair gets ahead of one that goes on courting.
-  claim every pub method except [tick] { keeps_turns(old @pairs, @pairs) }
+
+  // These are true of any change, whether time or the keeper makes it.
+  //
   // A tank keeps its seed, by which it's told from others, and loses a fish only as a gift.
   claim every method { @seed == old @seed }
   claim every pub method except [give_away] { @school.size >= old @school.size }
@@ -89,6 +73,25 @@ pub type Tank {
       fish.id >= old @next_id or any was in old @school { was.id == fish.id }
     }
   }
+  // Fish come to share an accent only by way of an older save, which may have some that do.
+  claim every method {
+    if have_own_accents(old @school) { have_own_accents(@school) }
+  }
+
+  // These are true of whatever the keeper does. `Tank.tick` says what time does.
+  //
+  // The keeper can't add a fish, or change anything about one but its home, so can't touch a voice.
+  claim every method except [tick, end_night] {
+    every fish in @school {
+      any was in old @school { identical(fish, Fish { ..was, home: fish.home }) }
+    }
+  }
+  // Nor can the keeper lengthen a night, or cut it short.
+  claim every pub method except [tick] {
+    if (old @calendar).is_night() { @calendar == old @calendar }
+  }
+  // No pair gets ahead of one that goes on courting.
+  claim every pub method except [tick] { keeps_turns(old @pairs, @pairs) }
 
 pub Tank is Json
 

@@ -27,6 +27,7 @@ spec fn Tank.is_full(self) -> Bool {
 fn Tank.end_night(edit self) {
   claim @school.size >= old @school.size and @calendar == old @calendar
   claim every at, fish in old @school { identical(@school[at], fish.at_dawn()) }
+  claim every at, fish in old @school { identical(@school[at].voice, fish.voice) }
   claim every at in (old @school).size..@school.size {
     is_hatched_by(@school[at], old @pairs, @school)
   }

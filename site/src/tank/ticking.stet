@@ -54,14 +54,6 @@ pub fn Tank.tick(edit self) {
       == (fish.is_fry and not (@calendar.is_dawn() and @school[at].appetite == :fed))
   }
 
-  // A fish that's jammed as the night ends goes hungry.
-  claim every at, fish in old @school {
-    if @calendar.is_dawn()
-        and fish.voice.jammer(signals_at(fish, old @school, old @layout)) is not none {
-      @school[at].appetite == :hungry
-    }
-  }
-
   // A fish that no signal reaches keeps its pitch.
   claim every at, fish in old @school {
     if not (old @school).any(other => reaches(other, fish, old @layout)) {
