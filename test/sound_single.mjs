@@ -29,7 +29,7 @@ const recording = await record(async fullTank => {
   await hear(["Ada", "Court Bo"], 0, 5 * 60);
   await hear(["Serve dinner"], 0, 4 * 60);
 
-  // This tank has another seed, which ends it. The model has to see the pitches that the new tones
+  // This is another tank, which ends it. The model has to see the pitches that the new tones
   // start from, before a tick sets one chirping.
   await saveInAnotherTab(fullTank);
   expectSingled(null);

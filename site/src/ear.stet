@@ -40,9 +40,10 @@ task stop_following {
   if @mode is :following(_) { @mode = :plain }
 }
 
-// Another tab can give the chosen fish away, or start a new tank where another fish has its id.
+// Another tab can give the chosen fish away, or start a new tank where another fish has its id. A
+// trip ends it too, by leaving no fish chosen.
 task stop_singling_out {
-  restart on game.chosen is none, game.tank.seed
+  restart on game.chosen is none, game.identity
 
   if @mode == :singling_out { @mode = :plain }
 }

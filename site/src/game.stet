@@ -44,7 +44,14 @@ pub live score = @rounds.visit?.score
 // Murky water hides all that tells a pitch, a range, a jam or who went hungry.
 pub live is_murky = @rounds.visit is some(visit) and not visit.is_cleared
 
-// This changes whenever the keeper goes out, starts a call again or comes home.
+// There are two ways for another tank to be on show, and each of these is sure to notice only one.
+//
+// `identity` changes when a new tank replaces the keeper's own, from this tab or another. Use it
+// for what's about one particular fish, whose id the new tank will use again.
+//
+// `trip` changes whenever the keeper goes out, starts a call again or comes home. Use it for what
+// carries on into a new tank at home, as a drag or a tone does, but mustn't be taken on a call.
+pub live identity = @tank.identity()
 pub var trip = 0
 
 // The fish that the keeper is looking at.

@@ -71,7 +71,7 @@ task let_go_when_away {
   }
 }
 
-// What was held in one tank mustn't be moved in the next.
+// What was held before a trip mustn't be moved after it. Another tab's new tank doesn't end a drag.
 task let_go_on_leaving {
   restart on game.trip
 

@@ -213,3 +213,13 @@ test "a dragged fish is let go at once when the window loses the focus, and stay
   expect tab.texts(css(".name-tag")) == ["Cleo"] and tab.stored(:local, "tank") is none
   expect households(tab) == ["Moss · 3 of 4", "Reed · 1 of 4"]
 }
+
+test "a drag carries on in another tab's new tank, if that has the piece" {
+  tab = open_tank(Tank())
+  tab.point_at(water, 160.0, 160.0)
+  tab.pointer_down()
+  tab.store(:local, "tank", json.encode(Tank(seed: 9)))
+  tab.point_at(water, 500.0, 160.0)
+  tab.pointer_up()
+  expect place(tab, "Worms feeder") == "translate(500 160)"
+}

@@ -2,15 +2,14 @@
 // can change the tank before it's answered.
 import ./fish { Fish }
 import ./refusal { Refusal }
-import ./tank { Tank, berths }
+import ./tank { Identity, Tank, berths }
 
 // The fish are as they were when the question was asked.
 pub type Offer {
   pub readonly mover: Fish,
   pub readonly shelter: Int,
   pub readonly residents: List<Fish>,
-  // A new tank uses the same ids again, for other fish.
-  seed: Int,
+  asked_in: Identity,
   // The ids of the residents that the mover can still swap with.
   standing: List<Size>,
 }
@@ -24,14 +23,18 @@ pub fn Offer.of(tank: Tank, id: Int, shelter: Int) -> Offer? {
   mover = try tank.fish(id)
   residents = tank.residents(shelter)
   if mover.home == shelter or residents.size < berths { return none }
-  Offer { mover, shelter, residents, seed: tank.seed, standing: residents.map(fish => fish.id) }
+  standing = residents.map(fish => fish.id)
+  Offer { mover, shelter, residents, asked_in: tank.identity(), standing }
 }
 
 // A fish that has moved is out of the offer for good, even if it comes back.
 pub fn Offer.follow(edit self, tank: Tank) {
   claim every id in @standing { (old @standing).has(id) and lives_in(id, @shelter, tank) }
 
-  if tank.seed != @seed or not lives_in(@mover.id, @mover.home, tank) { @standing.clear() }
+  if tank.identity() != @asked_in or not lives_in(@mover.id, @mover.home, tank) {
+    @standing.clear()
+  }
+
   @standing.retain(id => lives_in(id, @shelter, tank))
 }
 
@@ -44,7 +47,7 @@ pub fn Offer.accept(self, partner: Int, edit tank: Tank) {
 
   // No fish is sent anywhere but where the keeper was told.
   claim if succeeds {
-    old tank.seed == @seed
+    (old tank).identity() == @asked_in
       and (any fish in old tank.school { fish.id == @mover.id and fish.home == @mover.home })
       and any fish in old tank.school { fish.id == partner and fish.home == @shelter }
   }

@@ -43,7 +43,8 @@ task follow_tank {
   restart on ear.tones, game.trip, @has_been_on
 
   if edit @speaker is some(open) {
-    // Two tanks can use one id, and a tone mustn't slide from one tank's fish to the other's.
+    // Two tanks can use one id, and a trip mustn't slide a tone from one's fish to the other's.
+    // When a new tank replaces the keeper's own, such a tone does carry on.
     if @trip_heard != game.trip { open.play([]) }
     @trip_heard = game.trip
     open.play(ear.tones)

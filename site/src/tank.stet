@@ -21,6 +21,10 @@ pub const berths = 4
 pub data Night { number: Int, fed_count: Int, hungry: List<Size>, hatched: List<Size> }
 pub Night is Json
 
+// Tells one of the keeper's tanks from another, which uses the same ids again for other fish. It
+// lasts through saves, so it's the same in every tab. All calls' tanks share one.
+pub type Identity { seed: Int }
+
 pub type Tank {
   pub readonly school: List<Fish>,
   pub readonly layout: Layout,
@@ -31,8 +35,8 @@ pub type Tank {
   // This is none once every goal has been met.
   pub readonly goal: Goal? = :peace,
   next_id: Size,
-  // This decides what each fry inherits. Each new tank draws its own.
-  pub readonly seed: Int,
+  // Each new tank draws its own. It decides what each fry inherits, and is the tank's identity too.
+  seed: Int,
 }
   // These are true of any tank, and a save that breaks one isn't loaded.
   //
@@ -64,7 +68,7 @@ pub type Tank {
 
   // These are true of any change, whether time or the keeper makes it.
   //
-  // A tank keeps its seed, by which it's told from others, and loses a fish only as a gift.
+  // A tank keeps its identity, and loses a fish only as a gift.
   claim every method { @seed == old @seed }
   claim every pub method except [give_away] { @school.size >= old @school.size }
   // No id is used twice, so a fry can't be taken for a fish that has gone.
@@ -145,6 +149,12 @@ pub fn Tank.stocked(school: [Fish], layout: Layout) -> Tank {
   claim result.pairs.is_empty() and result.goal is none
 
   Tank { school, layout, goal: none, next_id: school[school.size - 1].id + 1, seed: 0 }
+}
+
+pub fn Tank.identity(self) -> Identity {
+  claim result.seed == @seed
+
+  Identity { seed: @seed }
 }
 
 pub fn Tank.fish(self, id: Int) -> read Fish? { @school.first_where(fish => fish.id == id) }
