@@ -7,6 +7,7 @@ import ./aquarium { Aquarium }
 import ./briefing { Briefing, Murk, Thanks }
 import ./call_list { CallList }
 import ./card { Card }
+import ./clock
 import ./footing
 import ./game
 import ./gift { Gift }
@@ -14,13 +15,14 @@ import ./hand
 import ./help { Help }
 import ./progress { Progress, Spares }
 import ./roster { Roster }
+import ./saving
 import ./scope { Scope }
 import ./sound
 import ./swap { SwapDialog }
 import ./tank { Tank }
 
 // Nothing that's pressed, dragged or typed can make time pass for the voices.
-claim never uses Tank.tick except [game.keep_time]
+claim never uses Tank.tick except [clock.keep_time]
 
 // A fish is given away only as a Gift, and only after a yes.
 claim never uses Tank.give_away except [Gift.accept]
@@ -64,7 +66,7 @@ view Page() {
           if game.call is some(call) { <Thanks call={call}/> } else { <Spares/> }
           <sound.Invitation/>
         </div>
-        if game.is_save_unreadable and game.call is none {
+        if saving.is_unreadable and game.call is none {
           <p class="alert warning unreadable" role="alert">
             "Your saved tank can't be read, and reloading may help. Any change that you make to this "
             "tank will replace it."

@@ -3,6 +3,7 @@ import icons { Icon }
 import widgets/dialog
 import ./calls { Call }
 import ./game
+import ./record_book
 
 pub view CallList() {
   var is_open = false
@@ -16,7 +17,7 @@ pub view CallList() {
       <p class="muted">
         "Put each one right by ear, in as few changes as you can. Your own fish will wait."
       </p>
-      if game.are_records_unreadable {
+      if record_book.is_unreadable {
         <p class="alert warning">
           "Your records can't be read, and reloading may help. Solving a call will replace them."
         </p>
@@ -38,8 +39,8 @@ pub view CallList() {
 }
 
 view Entry(call: Call, on.start) {
-  live best = game.records.best(call)
-  live is_open = game.records.is_open(call)
+  live best = record_book.records.best(call)
+  live is_open = record_book.records.is_open(call)
 
   <li class.solved={@best is not none} class.locked={not @is_open}>
     <span class="seal">{call.number()}</span>

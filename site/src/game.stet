@@ -1,5 +1,4 @@
-// The tank that's on the page. Only this file changes it.
-import storage
+// The tank that's on the page, and the fish that's chosen in it. Only this file changes them.
 import widgets/dialog
 import widgets/toasts
 import ./calls { Call }
@@ -10,30 +9,13 @@ import ./hearing
 import ./layout { Piece }
 import ./offer { Offer }
 import ./point { Point }
-import ./records { Records }
+import ./record_book
 import ./refusal { Refusal }
 import ./rounds { Rounds }
-import ./score { Score }
+import ./saving { Occasion }
 import ./tank { Tank }
-import ./voice { ticks_a_second }
 
-const tick_ms = 1000.0 / F64(ticks_a_second)
-
-// A hidden tab gets no frames, so a longer gap than this counts as only this long.
-const longest_frame_ms = 250.0
-
-// When another tab saves the tank, this one takes that up, so that neither undoes the other's work.
-live saved = storage.slot<Tank?>("tank", none, on.outside_change: take_up_saved())
-
-// Such a save may be a later release's, so it's left alone until the keeper changes this tank.
-pub live is_save_unreadable = @saved.is_unreadable
-
-// These are saved apart from the tank, so that they outlast it.
-live saved_records = storage.slot("calls", Records())
-pub live records = @saved_records.value
-pub live are_records_unreadable = @saved_records.is_unreadable
-
-var rounds = Rounds(@saved.value else new_tank())
+var rounds = Rounds(saving.saved_tank else new_tank())
 pub live tank: Tank = @rounds.on_show()
 
 // These are none at home.
@@ -67,58 +49,39 @@ pub live jams = hearing.jams(@tank.school, @furniture)
 
 fn new_tank() -> Tank { Tank(seed: Random.below(1_000_000_000)) }
 
-fn take_up_saved() {
-  @rounds.take_up(@saved.value else return)
+// Puts another tab's save in place of the keeper's own tank.
+pub fn take_up(saved: Tank) {
+  @rounds.take_up(saved)
   if edit @offer is some(open) { open.follow(@rounds.on_show()) }
 }
 
-task keep_time {
-  var last_frame = await Window.next_frame(), owed_ms = 0.0
-  loop {
-    now = await Window.next_frame()
-    owed_ms += min(now - last_frame, longest_frame_ms)
-    last_frame = now
-
-    // Rounding to the nearest tick keeps a 60 Hz screen at one tick for each frame.
-    while owed_ms >= tick_ms / 2.0 {
-      owed_ms -= tick_ms
-      tick()
-    }
-  }
-}
-
-fn tick() {
+// A claim in app.stet lets only the clock call this.
+pub fn tick() {
   goal = copy @rounds.home.goal
   was_solved = @rounds.visit?.score is not none
   @rounds.tick()
   if not was_solved and @rounds.visit is some(visit) and visit.score is some(score) {
-    enter_record(visit.call, score)
+    record_book.enter(visit.call, score)
   }
 
-  if @rounds.home.calendar.is_dawn() and not @is_save_unreadable { save() }
+  save_if_due(:tick)
   if @rounds.home.goal != goal {
     toasts.show(describe.success(@rounds.home), kind: :success, duration: 9s)
   }
 }
 
-// This starts from the newest save, where another tab may have put a better result.
-fn enter_record(solved: Call, result: Score) {
-  @saved_records.change(it => it.enter(solved, result))
-}
-
-// On a call, even saving home as it stands could undo another tab's work.
-fn save() {
-  if @rounds.visit is none { @saved.set(@rounds.home) }
-}
-
-// Makes one of the keeper's changes and saves what that alters, or says why it can't be made.
+// Makes one of the keeper's changes, or says why it can't be made.
 fn tend(change: fn(edit Rounds) fails Refusal) {
   before = copy @rounds.home
   change(edit @rounds) catch refusal { return toasts.show(refusal.reason, kind: :warning) }
-  if @rounds.home != before { save() }
+  save_if_due(:tending(before))
 }
 
 fn tend_home(change: fn(edit Tank) fails Refusal) { tend(it => it.at_home(change)) }
+
+fn save_if_due(occasion: Occasion) {
+  if saving.is_due(@rounds, occasion) { saving.save(@rounds.home) }
+}
 
 // Starts a call afresh, or with none, goes home.
 pub fn go_to(wanted: Call?) {
@@ -158,7 +121,7 @@ pub action ask_to_give_away(id: Size) {
   detail = "It goes to a friend's tank, and won't come back."
   if await dialog.confirm(question, detail, accept: "Give away", is_destructive: true) {
     // A tab that slept while the question was open may have missed a save.
-    @saved.read_again()
+    saving.read_again()
     tend_home((edit home) => gift.accept(edit home))
   }
 }

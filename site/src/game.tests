@@ -1,4 +1,4 @@
-import test_tabs { open_tab, role, wait }
+import test_tabs { open_tab }
 import ./helpers { households, send }
 
 with test_tabs
@@ -13,14 +13,4 @@ test "starting over needs a yes, and lasts" {
   tab.click("Start over")
   tab.reload()
   expect households(tab) == ["Moss · 3 of 4", "Reed · 1 of 4"]
-}
-
-test "the tank waits while its tab is hidden" {
-  tab = open_tab("/")
-  wait(500ms)
-  tab.hide()
-  wait(5m)
-  tab.show()
-  wait(100ms)
-  expect tab.texts(role(:timer)) == ["Day 1 · dinner in 24 s"]
 }
