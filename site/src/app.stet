@@ -14,6 +14,7 @@ import ./gift { Gift }
 import ./hand
 import ./help { Help }
 import ./progress { Progress, Spares }
+import ./questions
 import ./roster { Roster }
 import ./saving
 import ./scope { Scope }
@@ -52,7 +53,7 @@ view Page() {
           class="ghost icon"
           aria-label="New tank"
           data-tip="New tank"
-          on.click={game.ask_to_start_over()}
+          on.click={questions.ask_to_start_over()}
         >
           <Icon name={icons.rotate_ccw}/>
         </button>

@@ -9,6 +9,7 @@ import ./fish { Fish }
 import ./game
 import ./hearing { signals_at }
 import ./layout { feeder_names, shelter_names }
+import ./questions
 
 pub view Card() {
   <section id="card" class="fish-card" aria-label="Chosen fish" tabindex="-1">
@@ -36,7 +37,7 @@ pub view Card() {
           <button
             class="ghost small"
             disabled={game.tank.school.size <= 2}
-            on.click={game.ask_to_give_away(fish.id)}
+            on.click={questions.ask_to_give_away(fish.id)}
           >
             "Give away…"
           </button>
@@ -109,7 +110,7 @@ view Homes(fish: Fish) {
         class="small"
         aria-pressed={shelter == fish.home}
         aria-haspopup={if is_swap { "dialog" } else { none }}
-        on.click={game.rehome(fish.id, shelter)}
+        on.click={questions.rehome_or_ask(fish.id, shelter)}
       >
         {shelter_names[shelter]}
       </button>

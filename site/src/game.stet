@@ -1,14 +1,14 @@
 // The tank that's on the page, and the fish that's chosen in it. Only this file changes them.
-import widgets/dialog
 import widgets/toasts
 import ./calls { Call }
 import ./describe
-import ./fish { Fish, name_of }
+import ./fish { Fish }
 import ./gift { Gift }
 import ./hearing
 import ./layout { Piece }
 import ./offer { Offer }
 import ./point { Point }
+import ./questions
 import ./record_book
 import ./refusal { Refusal }
 import ./rounds { Rounds }
@@ -40,9 +40,6 @@ pub var trip = 0
 pub var chosen_id: Int? = none
 pub live chosen: Fish? = @tank.school.first_where(fish => @chosen_id == fish.id)
 
-// The swap that the keeper is being asked about.
-pub var offer: Offer? = none
-
 // The tank changes with every tick, and its layout seldom does. What follows this is redrawn less.
 pub live furniture = @tank.layout
 pub live jams = hearing.jams(@tank.school, @furniture)
@@ -52,7 +49,7 @@ fn new_tank() -> Tank { Tank(seed: Random.below(1_000_000_000)) }
 // Puts another tab's save in place of the keeper's own tank.
 pub fn take_up(saved: Tank) {
   @rounds.take_up(saved)
-  if edit @offer is some(open) { open.follow(@rounds.on_show()) }
+  questions.follow_tank()
 }
 
 // A claim in app.stet lets only the clock call this.
@@ -88,7 +85,7 @@ pub fn go_to(wanted: Call?) {
   @rounds.go_to(wanted)
   @trip += 1
   @chosen_id = none
-  @offer = none
+  questions.cancel_swap()
 }
 
 pub fn clear_water() { @rounds.clear_water() }
@@ -100,38 +97,12 @@ pub fn hang_feeder() { tend_home(it => it.hang_feeder()) }
 pub fn pair(first: Int, second: Int) { tend_home(it => it.pair(first, second)) }
 pub fn part(id: Int) { tend_home(it => it.part(id)) }
 
-// If the shelter is full, this only asks who is to trade homes with the fish.
-pub fn rehome(id: Int, shelter: Int) {
-  @offer = Offer.of(@tank, id, shelter)
-  if @offer is none { tend(it => it.rehome(id, shelter)) }
-}
+// The keeper comes to these by way of questions.stet.
+pub fn rehome(id: Int, shelter: Int) { tend(it => it.rehome(id, shelter)) }
+pub fn swap(offer: Offer, partner: Int) { tend(it => it.swap(offer, partner)) }
+pub fn give_away(gift: Gift) { tend_home((edit home) => gift.accept(edit home)) }
 
-pub fn swap_with(partner: Int) {
-  answered = @offer.take() else return
-  tend(it => it.swap(answered, partner))
-}
-
-pub fn cancel_swap() { @offer = none }
-
-pub action ask_to_give_away(id: Size) {
-  skip if running
-
-  gift = Gift.of(@tank, id)
-  question = "Give {name_of(id)} away?"
-  detail = "It goes to a friend's tank, and won't come back."
-  if await dialog.confirm(question, detail, accept: "Give away", is_destructive: true) {
-    // A tab that slept while the question was open may have missed a save.
-    saving.read_again()
-    tend_home((edit home) => gift.accept(edit home))
-  }
-}
-
-pub action ask_to_start_over() {
-  skip if running
-
-  detail = "Your fish and your goals will be lost."
-  if await dialog.confirm("Start a new tank?", detail, accept: "Start over", is_destructive: true) {
-    tend_home((edit home) => home = new_tank())
-    @chosen_id = none
-  }
+pub fn start_over() {
+  tend_home((edit home) => home = new_tank())
+  @chosen_id = none
 }

@@ -5,6 +5,7 @@ import ./game
 import ./grip { Grip }
 import ./layout { Piece, width }
 import ./point { Point }
+import ./questions
 
 const key_step = 20.0
 
@@ -52,7 +53,7 @@ pub fn release(event: PointerEvent) {
   held = @grip else return
   if held.pointer != event.id { return }
 
-  if held.rehoming(game.furniture) is some((id, shelter)) { game.rehome(id, shelter) }
+  if held.rehoming(game.furniture) is some((id, shelter)) { questions.rehome_or_ask(id, shelter) }
   let_go()
 }
 

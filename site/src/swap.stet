@@ -5,11 +5,12 @@ import ./courtship { mate_of }
 import ./fish { name_of }
 import ./game
 import ./layout { shelter_names }
+import ./questions
 
 pub view SwapDialog() {
-  if game.offer is some(offer) {
+  if questions.offer is some(offer) {
     question = "Who trades homes with {offer.mover.name()}?"
-    <dialog.Dialog class="swap" aria-label={question} on.close={game.cancel_swap()}>
+    <dialog.Dialog class="swap" aria-label={question} on.close={questions.cancel_swap()}>
       <h2 tabindex="-1" autofocus>{question}</h2>
       <p class="muted">
         "{shelter_names[offer.shelter]} is full. "
@@ -17,7 +18,10 @@ pub view SwapDialog() {
       </p>
       <div class="residents">
         for resident in offer.residents {
-          <button aria-label="Swap with {resident.name()}" on.click={game.swap_with(resident.id)}>
+          <button
+            aria-label="Swap with {resident.name()}"
+            on.click={questions.swap_with(resident.id)}
+          >
             {resident.name()}
             if not game.is_murky { <small>{resident.voice.range.label()}</small> }
             if mate_of(resident.id, game.tank.pairs) is some(mate) {
@@ -26,7 +30,7 @@ pub view SwapDialog() {
           </button>
         }
       </div>
-      <footer><button on.click={game.cancel_swap()}>"Cancel"</button></footer>
+      <footer><button on.click={questions.cancel_swap()}>"Cancel"</button></footer>
     </dialog.Dialog>
   }
 }
