@@ -1,12 +1,25 @@
 // The picture of the tank.
 import ./ear
 import ./fish_picture { FishPicture }
+import ./footing
 import ./furniture { Feeder, FeederName, Hanging, Shelter }
 import ./game
 import ./hand
+import ./keyboard
 import ./layout { height, width }
 import ./marks
 import ./scenery
+
+fn press(event: PointerEvent) {
+  if not hand.heeds(event) { return }
+
+  // Otherwise an arrow could move a piece that was ringed before the press.
+  keyboard.drop_focus()
+
+  // This comes before taking hold, which can open a card and so lengthen the page.
+  footing.measure()
+  hand.take_hold(event, fish_picture.touched_by(event))
+}
 
 pub view Aquarium() {
   live is_night = game.tank.calendar.is_night()
@@ -17,7 +30,7 @@ pub view Aquarium() {
     viewBox="0 0 {width} {height}"
     role="group"
     aria-label="The tank"
-    on.pointerdown={hand.press(event)}
+    on.pointerdown={press(event)}
     on.pointermove={hand.move(event)}
     on.pointerup={hand.release(event)}
     on.pointercancel={hand.cancel(event)}

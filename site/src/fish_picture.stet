@@ -1,8 +1,8 @@
 // A glass knifefish. It has no tail fin, and swims by rippling the one long fin along its belly.
+import browser
 import ./body { Body }
 import ./color { hue_of }
 import ./fish { Fish }
-import ./hand
 
 const outline =
   "M 44 1 C 41 -8 28 -12 12 -11 C -10 -10 -34 -4 -58 -1 C -34 2 -8 9 14 10 C 29 11 41 8 44 1 Z"
@@ -12,10 +12,10 @@ const heart = "M 0 -4 c -10 -7 -5 -14 0 -9 c 5 -5 10 2 0 9 Z"
 pub view FishPicture(fish: Fish, seconds: F64, is_courting: Bool, is_murky: Bool) {
   <g
     class="fish"
+    data-fish={fish.id}
     class.pitched={not is_murky}
     style.--hue={if is_murky { none } else { hue_of(fish.voice.sounding()) }}
     transform="translate({fish.body.place.x.to_fixed(1)} {fish.body.place.y.to_fixed(1)})"
-    on.pointerdown={hand.touch(fish.id)}
   >
     <title>{fish.name()}</title>
     <radialGradient id="glow-{fish.id}">
@@ -34,6 +34,12 @@ pub view FishPicture(fish: Fish, seconds: F64, is_courting: Bool, is_murky: Bool
       <path class="heart" class.chirping={fish.voice.is_chirping} d={heart}/>
     }
   </g>
+}
+
+// The id of the fish whose picture an event fell on, if any.
+pub fn touched_by(event: PointerEvent) -> Int? {
+  target = try browser.event_of(event.handle)?.target?.as<Element>()
+  target.closest("[data-fish]")?.get_attribute("data-fish")?.to_int()
 }
 
 // The fish is drawn facing right. It narrows as it turns round, and tilts without turning over.

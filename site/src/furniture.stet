@@ -1,5 +1,5 @@
 // Pictures of the shelters and feeders, which hang on cords from the tank's rim.
-import ./hand
+import ./keyboard
 import ./layout { Piece, feeder_names, radius, shelter_names }
 import ./point { Point }
 import ./scenery { scatter }
@@ -14,7 +14,7 @@ pub view Hanging(piece: Piece, place: Point, children: view()) {
     aria-label={piece.title()}
     aria-description="The arrow keys move it."
     on.mousedown={event.prevent_default()}
-    on.keydown={hand.nudge(piece, event)}
+    on.keydown={keyboard.nudge(piece, event)}
   >
     children()
     <circle class="focus-ring" r={radius + 5.0}/>

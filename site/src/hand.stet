@@ -1,34 +1,24 @@
 // The keeper's hand in the tank. It follows one pointer at a time, and ignores any others.
-import browser
-import ./footing
 import ./game
 import ./grip { Grip }
-import ./layout { Piece, width }
+import ./layout { width }
 import ./point { Point }
 import ./questions
 
-const key_step = 20.0
-
 pub var grip: Grip? = none
-
-// The fish whose picture a press fell on. It hears of that press just before the tank does.
-var touched_id: Int? = none
-
-pub fn touch(id: Int) { @touched_id = id }
 
 // The event gives pixels on the screen, and the tank may be drawn at any size.
 fn place_of(event: PointerEvent) -> Point {
   Point { x: event.x, y: event.y } * (width / event.width)
 }
 
-pub fn press(event: PointerEvent) {
-  touched = @touched_id.take()
-  if event.button != 0 or (@grip is some(held) and held.pointer != event.id) { return }
+// Only the main button counts, and not while another pointer has hold of something.
+pub fn heeds(event: PointerEvent) -> Bool {
+  event.button == 0 and (@grip is none or @grip?.pointer == event.id)
+}
 
-  // A press takes the keys from whatever had them, and gives them to nothing.
-  if document.active_element is some(focused) { focused.blur() }
-
-  footing.measure()
+// `touched` is the fish whose picture the press fell on, if any.
+pub fn take_hold(event: PointerEvent, touched: Int?) {
   fresh = Grip(event.id, place_of(event), touched, game.tank.school, game.furniture)
   match fresh.held {
     :fish(id) => game.choose(id)
@@ -41,11 +31,8 @@ pub fn press(event: PointerEvent) {
 
 pub fn move(event: PointerEvent) {
   if edit @grip is some(held) and held.pointer == event.id {
-    held.move_to(place_of(event))
-
-    // On a call, a shaky click would cost a change.
-    if game.call is not none and not held.is_dragging { return }
-    if held.held is :piece(piece, origin) { game.move(piece, origin + (held.place - held.start)) }
+    held.move_to(place_of(event), is_on_call: game.call is not none)
+    if held.moving() is some((piece, place)) { game.move(piece, place) }
   }
 }
 
@@ -77,21 +64,4 @@ task let_go_on_leaving {
   restart on game.trip
 
   let_go()
-}
-
-pub fn nudge(piece: Piece, event: KeyEvent) {
-  // With one of these held, a key belongs to the browser.
-  claim if event.alt or event.ctrl or event.meta { game.move never called }
-
-  if event.alt or event.ctrl or event.meta { return }
-  step = match event.key {
-    "ArrowLeft" => Point { x: -key_step }
-    "ArrowRight" => Point { x: key_step }
-    "ArrowUp" => Point { y: -key_step }
-    "ArrowDown" => Point { y: key_step }
-    else => return
-  }
-
-  event.prevent_default()
-  game.move(piece, game.furniture.place_of(piece) + step)
 }

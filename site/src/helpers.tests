@@ -72,3 +72,8 @@ pub fn names(tab: BrowserTab) -> List<Text> { tab.texts(css(".roster .name")) }
 
 pub fn households(tab: BrowserTab) -> List<Text> { tab.texts(css(".roster h3")) }
 pub fn tally(tab: BrowserTab) -> Text { tab.texts(css(".tally")).join("") }
+
+// Where a piece is drawn, given its title.
+pub fn place(tab: BrowserTab, piece: Str) -> Text? {
+  tab.attribute(css("[aria-label='{piece}']"), "transform")
+}
