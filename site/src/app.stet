@@ -39,7 +39,7 @@ view Page() {
     style.--scroll="{footing.scroll}px"
     on.keydown.escape={hand.let_go()}
   >
-    <header>
+    <header id={footing.header_id}>
       <hgroup>
         <h1>"The Humming Fish Tank"</h1>
         <p>"Every fish is one tone. A peaceful tank is a chord."</p>
@@ -61,7 +61,12 @@ view Page() {
     </header>
     <main>
       <div class="tending">
-        if game.call is some(call) { <Briefing call={call}/> } else { <Progress/> }
+        // The strip has to come first, since app.css holds the first row at its height.
+        if game.call is some(call) {
+          <Briefing id={footing.strip_id} call={call}/>
+        } else {
+          <Progress id={footing.strip_id}/>
+        }
         <div class="stage">
           <Aquarium/>
           if game.call is some(call) { <Thanks call={call}/> } else { <Spares/> }

@@ -1,4 +1,10 @@
-.aquarium { display: block; width: 100%; touch-action: none; user-select: none; -webkit-user-select: none }
+.aquarium {
+  display: block;
+  width: 100%;
+  touch-action: none;
+  user-select: none;
+  -webkit-user-select: none;
 
-/* Otherwise the browser would scroll the page to keep up with a piece or a fish that moves. */
-.aquarium { overflow-anchor: none }
+  /* Otherwise the browser would scroll the page to keep up with a piece or a fish that moves. */
+  overflow-anchor: none;
+}

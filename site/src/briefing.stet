@@ -4,10 +4,10 @@ import ./calls { Call }
 import ./describe
 import ./game
 
-pub view Briefing(call: Call) {
+pub view Briefing(call: Call, ...section) {
   live last_night = game.tank.last_night
 
-  <section class="briefing" aria-label="House call">
+  <section class="briefing" aria-label="House call" ...>
     <div class="story">
       <p>
         <b>"Call {call.number()} · {call.title}"</b>

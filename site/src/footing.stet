@@ -2,7 +2,11 @@
 // height of what's around the tank, so app.css holds the page as the last press found it.
 import page { Rect }
 
-// These are in pixels. The strip is the one above the tank.
+// app.stet gives these ids to what lies above the tank.
+pub const header_id = "page-header"
+pub const strip_id = "strip"
+
+// These are in pixels.
 pub var page_height = 0.0
 pub var header_height = 0.0
 pub var strip_height = 0.0
@@ -14,8 +18,8 @@ fn box_of(selector: Str) -> Rect { page.rect(selector) else panic("the page is d
 
 pub fn measure() {
   @page_height = box_of("body").height
-  @header_height = box_of(".page > header").height
-  @strip_height = box_of(".tending > :first-child").height
+  @header_height = box_of("#{header_id}").height
+  @strip_height = box_of("#{strip_id}").height
   @scroll = -box_of("body").y
 }
 

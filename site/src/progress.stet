@@ -4,11 +4,11 @@ import ./describe
 import ./game
 import ./goals { Goal }
 
-pub view Progress() {
+pub view Progress(...section) {
   live goal = game.tank.goal
   live last_night = game.tank.last_night
 
-  <section class="progress" aria-label="Progress">
+  <section class="progress" aria-label="Progress" ...>
     <div class="aim">
       if @goal is some(goal) {
         <p><b>{goal.title}</b> <span class="request">{goal.request()}</span></p>
