@@ -2,7 +2,7 @@
 import json { Json }
 import ./chord { Note }
 import ./fish { Fish }
-import ./layout { Layout }
+import ./layout { Layout, berth_depth }
 import ./point { Point }
 import ./range { Range }
 import ./tank { Tank }
@@ -105,8 +105,7 @@ pub fn Call.tank(self) -> Tank {
   for shelter, home in households(self) {
     shelters.push(Point { x: home.x, y: home.y })
     for berth, (lowest, highest) in home.ranges {
-      level = F64(berth) - F64(home.ranges.size - 1) / 2.0
-      place = Point { x: home.x, y: home.y + 28.0 * level }
+      place = Point { x: home.x, y: home.y + berth_depth(berth, home.ranges.size) }
       school.push(Fish(@first_id + school.size, Range { lowest, highest }, shelter, place, school))
     }
   }

@@ -3,10 +3,17 @@ import ./body { Body }
 import ./courtship { Pair }
 import ./point { Point }
 import ./range { Range }
-import ./voice { Accent, Voice, ticks_a_second }
+import ./voice { Accent, Voice, highest_accent, lowest_accent, ticks_a_second }
 
 // A fish has its dinner if it ends the night with this many clear ticks in a row at its feeder.
 pub const ticks_to_find_food = 3 * ticks_a_second
+
+// An id picks among only the lowest thirteen of the twenty accents, which were once all that there
+// were. Picking among more would retune the founders and every call's fish. The rest are spares.
+const usual_accents = 13
+
+// This has no factor in common with thirteen, so thirteen ids in a row all pick different accents.
+const accent_stride = 5
 
 const names: List<Text> = [
   "Ada", "Bo", "Cleo", "Dov", "Edie", "Finn", "Gus", "Hana", "Ivo", "Juno", "Kit", "Lulu", "Milo",
@@ -45,9 +52,9 @@ pub fn Fish.new(id: Size, range: Range, home: Size, place: Point, school: [Fish]
 
 // Ids spread the accents out. If this one's is taken, it gets the first that's free.
 fn accent_for(id: Size, school: [Fish]) -> Accent {
-  usual = id * 5 % 13 - 6
+  usual = lowest_accent + id * accent_stride % usual_accents
   if school.all(fish => fish.voice.accent != usual) { return usual }
-  for accent in -6..=13 {
+  for accent in lowest_accent..=highest_accent {
     if school.all(fish => fish.voice.accent != accent) { return accent }
   }
 

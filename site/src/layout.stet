@@ -12,6 +12,13 @@ const floor = 540.0
 // A shelter is this large, and a feeder needs as much clear water round it for the fish that eat.
 pub const radius = 78.0
 
+// Roommates lie one above another, this far apart, so that four fit in a shelter.
+const berth_spacing = 28.0
+
+// No diner circles further than this from its feeder. That's inside the feeder's clear water, so no
+// wall can come between two diners.
+pub const dining_ring = radius - 6.0
+
 // In open water, a signal is strong enough to jam this far, and can be sensed a good way further.
 pub const strong_reach = 280.0
 pub const faint_reach = 520.0
@@ -46,6 +53,11 @@ pub type Layout { pub readonly shelters: List<Point>, pub readonly feeders: List
   }
 
 pub Layout is Json
+
+// How far below a shelter's middle a fish lies. The berths are counted from the top.
+pub fn berth_depth(berth: Int, residents: Int) -> F64 {
+  berth_spacing * (F64(berth) - F64(residents - 1) / 2.0)
+}
 
 fn is_inside_glass(place: Point) -> Bool {
   radius <= place.x <= width - radius and ceiling + radius <= place.y <= floor - radius

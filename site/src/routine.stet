@@ -3,7 +3,7 @@ import math { tau }
 import ./body { Pose }
 import ./calendar { Calendar }
 import ./fish { Fish }
-import ./layout { Layout, radius }
+import ./layout { Layout, berth_depth, dining_ring, radius }
 import ./point { Point }
 import ./seating
 
@@ -25,10 +25,10 @@ pub fn is_at_feeder(fish: Fish, layout: Layout) -> Bool {
 // Roommates lie one above another, head to tail, and rock gently back and forth.
 fn resting(fish: Fish, roommates: [Fish], shelter: Point, seconds: F64) -> Pose {
   berth = roommates.count(other => other.id < fish.id)
-  level = F64(berth) - F64(roommates.size - 1) / 2.0
+  depth = berth_depth(berth, roommates.size)
   sway = seconds * 0.7 + F64(fish.id) * 2.1
   Pose {
-    place: shelter + Point { x: 9.0 * sway.sin(), y: 28.0 * level + 2.0 * (sway * 1.3).cos() },
+    place: shelter + Point { x: 9.0 * sway.sin(), y: depth + 2.0 * (sway * 1.3).cos() },
     gaze: Point { x: if berth % 2 == 0 { 1.0 } else { -1.0 } },
   }
 }
@@ -45,5 +45,8 @@ fn dining(fish: Fish, diners: [Fish], feeder: Point, seconds: F64) -> Pose {
   }
 
   casting = (seconds * 1.6 + F64(fish.id)).sin()
-  Pose { place: feeder + outward * 72.0, gaze: Point { x: outward.x.sign(), y: 0.6 * casting } }
+  Pose {
+    place: feeder + outward * dining_ring,
+    gaze: Point { x: outward.x.sign(), y: 0.6 * casting },
+  }
 }

@@ -2,7 +2,7 @@
 import math { tau }
 import ./chord { Note, letter_of, top_note }
 import ./fish { Fish }
-import ./layout { Layout, radius }
+import ./layout { Layout, dining_ring }
 import ./point { Point }
 import ./words { listed }
 
@@ -52,6 +52,6 @@ pub fn overhears(feeder: Int, other: Int, layout: Layout) -> Bool {
 fn seats(feeder: Point) -> List<Point> {
   List.filled_by(16, seat => {
     angle = tau * F64(seat) / 16.0
-    feeder + Point { x: angle.cos(), y: angle.sin() } * (radius - 6.0)
+    feeder + Point { x: angle.cos(), y: angle.sin() } * dining_ring
   })
 }

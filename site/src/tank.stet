@@ -6,7 +6,7 @@ import ./courtship { Pair, keeps_turns, serenaded_by }
 import ./fish { Fish }
 import ./goals { Goal, first_unmet }
 import ./hearing { is_jammed, reaches, signals_at }
-import ./layout { Layout, Piece }
+import ./layout { Layout, Piece, berth_depth }
 import ./point { Point }
 import ./range { Chance, Range, inherit }
 import ./refusal { Refusal }
@@ -121,11 +121,10 @@ pub fn Tank.new(seed: Int = 0) -> Tank {
   layout = Layout()
   (low, high) = (Range { lowest: 2, highest: 3 }, Range { lowest: 3, highest: 5 })
   (first, second) = (layout.shelters[0], layout.shelters[1])
-  step = Point { y: 28.0 }
   school: List<Fish> = [
-    Fish(0, low, 0, first - step),
-    Fish(1, low, 0, first),
-    Fish(2, low, 0, first + step),
+    Fish(0, low, 0, first + Point { y: berth_depth(0, 3) }),
+    Fish(1, low, 0, first + Point { y: berth_depth(1, 3) }),
+    Fish(2, low, 0, first + Point { y: berth_depth(2, 3) }),
     Fish(3, high, 1, second),
   ]
   Tank { school, layout, next_id: school.size, seed }

@@ -16,6 +16,10 @@ const lean_step = 12
 // How many ticks a fish puts up with a shared note, at the least, if it has no clear one to go to.
 const least_patience = 150
 
+// A new fish has this many more ticks of patience for each accent below its own, so that roommates
+// don't all leave a shared note at the same moment.
+const patience_stagger = 12
+
 // With a clear note to go to, its patience runs out this many times faster.
 const eagerness = 3
 
@@ -24,7 +28,9 @@ pub data Signal { sender: Int, pitch: Pitch, is_strong: Bool }
 
 // Each fish holds its notes a few hundredths of a hertz off true. Without that, two far-apart fish
 // on one note could cancel each other out for good. There's an accent for each of twenty fish.
-pub type Accent = Int where -6 <= it <= 13
+pub const lowest_accent = -6
+pub const highest_accent = 13
+pub type Accent = Int where lowest_accent <= it <= highest_accent
 
 // A random number, which keeps two fish from always doing the same thing at once.
 pub type Whim = Int where 0 <= it < least_patience
@@ -49,7 +55,7 @@ pub fn Voice.new(range: Range, accent: Accent, starts_higher: Bool = false) -> V
   claim result.range == range
 
   note = if starts_higher { range.lowest + 1 } else { range.lowest }
-  patience = least_patience + 12 * (accent + 6)
+  patience = least_patience + patience_stagger * (accent - lowest_accent)
   Voice { range, accent, note, pitch: pitch_of(note) + accent, patience }
 }
 
