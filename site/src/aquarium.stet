@@ -37,23 +37,22 @@ pub view Aquarium() {
   >
     <scenery.Backdrop is_night={@is_night} is_murky={game.is_murky}/>
     <marks.Trails/>
-    for index, place in game.furniture.shelters key index {
+    for index, place in game.layout.shelters key index {
       <Hanging piece={:shelter(index)} place={place}>
         <Shelter index={index} place={place}/>
       </Hanging>
     }
-    for index, place in game.furniture.feeders key index {
+    for index, place in game.layout.feeders key index {
       <Hanging piece={:feeder(index)} place={place}>
         <Feeder index={index} place={place} is_serving={@is_night}/>
       </Hanging>
     }
     if not game.is_murky and game.chosen is some(fish) { <marks.Senses fish={fish}/> }
     for fish in game.tank.school {
-      is_courting = game.tank.pairs.any(pair => pair.has(fish.id))
       <FishPicture
         fish={fish}
         seconds={@seconds}
-        is_courting={is_courting}
+        is_courting={game.tank.is_courting(fish.id)}
         is_murky={game.is_murky}
       />
     }
@@ -62,7 +61,7 @@ pub view Aquarium() {
       if ear.is_singling_out { <marks.Brackets place={fish.body.place}/> }
       <marks.NameTag fish={fish}/>
     }
-    for index, place in game.furniture.feeders key index {
+    for index, place in game.layout.feeders key index {
       <FeederName index={index} place={place}/>
     }
     if hand.grip is some(grip) { <marks.Lead grip={grip}/> }

@@ -23,7 +23,11 @@ pub view Card() {
         }
       </div>
       <div class="extras">
-        <button class="small" aria-pressed={ear.is_following} on.click={ear.toggle_following()}>
+        <button
+          class="small"
+          aria-pressed={ear.is_listening_close}
+          on.click={ear.toggle_listening_close()}
+        >
           <Icon name={icons.ear}/>"Listen close"
         </button>
         <button
@@ -79,7 +83,7 @@ view Hints() {
 view Silhouette(fish: Fish) {
   <div class="portrait">
     <h2>{fish.name()}</h2>
-    <p>"Eats at the {feeder_names[game.furniture.feeder_for(fish.home)]} feeder."</p>
+    <p>"Eats at the {feeder_names[game.layout.feeder_for(fish.home)]} feeder."</p>
     <p class="muted">
       "The water hides the rest. Listen close for throbs, or single it out to hear how high it hums."
     </p>
@@ -87,7 +91,7 @@ view Silhouette(fish: Fish) {
 }
 
 view Portrait(fish: Fish) {
-  live heard = signals_at(fish, game.tank.school, game.furniture)
+  live heard = signals_at(fish, game.tank.school, game.layout)
 
   <div class="portrait pitched" style.--hue={hue_of(fish.voice.pitch)}>
     <h2>
@@ -104,7 +108,7 @@ view Portrait(fish: Fish) {
 view Homes(fish: Fish) {
   <div class="choices" role="group" aria-label="Shelter">
     <span>"Lives in"</span>
-    for shelter in 0..game.furniture.shelters.size {
+    for shelter in 0..game.layout.shelters.size {
       is_swap = shelter != fish.home and not game.tank.has_berth(shelter)
       <button
         class="small"

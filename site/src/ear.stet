@@ -3,13 +3,13 @@ import ./game
 import ./hand
 import ./mix { Focus }
 
-// Following is listening close to one fish, for as long as it's the chosen one. Singling out passes
-// from each chosen fish to the next.
-type Mode = plain | following(id: Int) | singling_out
+// Listening close is to one fish, for as long as it's the chosen one. Singling out passes from each
+// chosen fish to the next.
+type Mode = plain | listening_close(id: Int) | singling_out
 
 var mode = Mode.plain
 
-pub live is_following = game.chosen is some(fish) and @mode == :following(fish.id)
+pub live is_listening_close = game.chosen is some(fish) and @mode == :listening_close(fish.id)
 pub live is_singling_out = game.chosen is not none and @mode == :singling_out
 
 // Pressing on open water listens there.
@@ -17,7 +17,7 @@ pub live focus: Focus = if @is_singling_out and game.chosen is some(fish) {
   :single(fish.id)
 } else if hand.grip is some(grip) and grip.held == :water {
   :near(grip.place)
-} else if @is_following and game.chosen is some(fish) {
+} else if @is_listening_close and game.chosen is some(fish) {
   :near(fish.body.place)
 } else {
   :whole_tank
@@ -25,19 +25,19 @@ pub live focus: Focus = if @is_singling_out and game.chosen is some(fish) {
 
 pub live tones = mix.tones(game.tank.school, focus: @focus)
 
-pub fn toggle_following() {
+pub fn toggle_listening_close() {
   id = game.chosen_id else return
-  @mode = if @is_following { :plain } else { :following(id) }
+  @mode = if @is_listening_close { :plain } else { :listening_close(id) }
 }
 
 pub fn toggle_singling_out() {
   @mode = if @is_singling_out { :plain } else { :singling_out }
 }
 
-task stop_following {
+task stop_listening_close {
   restart on game.chosen_id
 
-  if @mode is :following(_) { @mode = :plain }
+  if @mode is :listening_close(_) { @mode = :plain }
 }
 
 // Another tab can give the chosen fish away, or start a new tank where another fish has its id. A

@@ -41,8 +41,8 @@ pub var chosen_id: Int? = none
 pub live chosen: Fish? = @tank.school.first_where(fish => @chosen_id == fish.id)
 
 // The tank changes with every tick, and its layout seldom does. What follows this is redrawn less.
-pub live furniture = @tank.layout
-pub live jams = hearing.jams(@tank.school, @furniture)
+pub live layout = @tank.layout
+pub live jams = hearing.jams(@tank.school, @layout)
 
 fn new_tank() -> Tank { Tank(seed: Random.below(1_000_000_000)) }
 

@@ -19,7 +19,7 @@ pub fn heeds(event: PointerEvent) -> Bool {
 
 // `touched` is the fish whose picture the press fell on, if any.
 pub fn take_hold(event: PointerEvent, touched: Int?) {
-  fresh = Grip(event.id, place_of(event), touched, game.tank.school, game.furniture)
+  fresh = Grip(event.id, place_of(event), touched, game.tank.school, game.layout)
   match fresh.held {
     :fish(id) => game.choose(id)
     :water => game.choose(none)
@@ -40,7 +40,7 @@ pub fn release(event: PointerEvent) {
   held = @grip else return
   if held.pointer != event.id { return }
 
-  if held.rehoming(game.furniture) is some((id, shelter)) { questions.rehome_or_ask(id, shelter) }
+  if held.rehoming(game.layout) is some((id, shelter)) { questions.rehome_or_ask(id, shelter) }
   let_go()
 }
 

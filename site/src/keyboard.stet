@@ -20,7 +20,7 @@ pub fn nudge(piece: Piece, event: KeyEvent) {
   }
 
   event.prevent_default()
-  game.move(piece, game.furniture.place_of(piece) + step)
+  game.move(piece, game.layout.place_of(piece) + step)
 }
 
 // Takes the keys from whatever has them, and gives them to nothing.

@@ -17,14 +17,14 @@ const small_tank = "(max-width: 600px), (any-pointer: coarse) and (max-height: 4
 
 // A trail leads from each shelter to its feeder, and a red one joins feeders that are too close.
 pub view Trails() {
-  live feeders = game.furniture.feeders
+  live feeders = game.layout.feeders
 
-  for shelter, place in game.furniture.shelters key shelter {
-    <path class="trail" d={between(place, @feeders[game.furniture.feeder_for(shelter)])}/>
+  for shelter, place in game.layout.shelters key shelter {
+    <path class="trail" d={between(place, @feeders[game.layout.feeder_for(shelter)])}/>
   }
   for feeder, place in @feeders key feeder {
     for other in 0..feeder {
-      if not game.is_murky and seating.overhears(feeder, other, game.furniture) {
+      if not game.is_murky and seating.overhears(feeder, other, game.layout) {
         <path class="trail overheard" d={between(place, @feeders[other])}/>
       }
     }
@@ -43,7 +43,7 @@ pub fn line(from: Point, to: Point) -> Text {
 
 // A thread runs to the chosen fish from each one that it hears.
 pub view Senses(fish: Fish) {
-  for signal in signals_at(fish, game.tank.school, game.furniture) key signal.sender {
+  for signal in signals_at(fish, game.tank.school, game.layout) key signal.sender {
     sender = game.tank.fish(signal.sender) else continue
     <path
       class="thread pitched"
@@ -65,7 +65,7 @@ pub view Throbs() {
     Room { width: 72, height: 22 }
   }
 
-  live names = game.furniture.feeders.map(feeder => Spot.at(name_place(feeder)))
+  live names = game.layout.feeders.map(feeder => Spot.at(name_place(feeder)))
     + (if game.chosen is some(fish) { [Spot.at(tag_place(fish))] } else { [] })
   live spots = spread(game.jams.map(jam => spot_above(jam)), @names, @room)
 
@@ -111,8 +111,8 @@ pub view Lead(grip: Grip) {
   if grip.is_dragging and grip.held is :fish(id) and game.tank.fish(id) is some(fish) {
     <path class="lead" d={line(fish.body.place, grip.place)}/>
     <circle class="lure" cx={grip.place.x} cy={grip.place.y} r="7"/>
-    if grip.rehoming(game.furniture) is some((_, shelter)) and shelter != fish.home {
-      place = game.furniture.shelters[shelter]
+    if grip.rehoming(game.layout) is some((_, shelter)) and shelter != fish.home {
+      place = game.layout.shelters[shelter]
       <circle
         class="welcome"
         class.full={not game.tank.has_berth(shelter)}

@@ -20,10 +20,12 @@ const least_total_weight = 6 * full_weight
 // A fish this far from the keeper's ear is at half of its weight.
 pub const earshot = 130.0
 
-// A fish that's singled out is 1.8 times as loud as a founder. Each of the others gets a twentieth
-// of a murmur, which is just enough not to be lost.
+// A fish that's singled out is 1.8 times as loud as a founder.
 const single_loudness = 3000
-const murmur = 200
+
+// The others together are no louder than this. Each gets a twentieth, which is just enough not to
+// be lost.
+const others_total_loudness = 200
 
 // What the keeper is listening to.
 pub type Focus = whole_tank | near(place: Point) | single(id: Int)
@@ -70,10 +72,10 @@ fn blend(school: [Fish], ear: Point?) -> List<Tone> {
 }
 
 fn single_out(school: [Fish], id: Int) -> List<Tone> {
-  claim result.sum(tone => tone.loudness) <= single_loudness + murmur
+  claim result.sum(tone => tone.loudness) <= single_loudness + others_total_loudness
 
-  var heard = school.map(fish => tone_of(fish, murmur / max(school.size, 20)))
-  prove heard.sum(tone => tone.loudness) <= murmur
+  var heard = school.map(fish => tone_of(fish, others_total_loudness / max(school.size, 20)))
+  prove heard.sum(tone => tone.loudness) <= others_total_loudness
   if school.find_where(fish => fish.id == id) is some(at) { heard[at].loudness = single_loudness }
   heard
 }

@@ -13,6 +13,7 @@ pub type Offer {
   // The ids of the residents that the mover can still swap with.
   standing: List<Size>,
 }
+  claim @mover.home != @shelter
 
 // It's none if the fish can simply be sent there, or can't be at all.
 pub fn Offer.of(tank: Tank, id: Int, shelter: Int) -> Offer? {
@@ -43,7 +44,7 @@ fn lives_in(id: Int, shelter: Int, tank: Tank) -> Bool {
 }
 
 pub fn Offer.accept(self, partner: Int, edit tank: Tank) {
-  claim if fails { identical(tank, old tank) }
+  claim if fails { fails :has_moved and identical(tank, old tank) }
 
   // No fish is sent anywhere but where the keeper was told.
   claim if succeeds {

@@ -4,6 +4,7 @@ pub table Refusal | reason: Str {
   tank_replaced   | "That fish has gone, since another tab has started a new tank."
   shelter_is_full | "That shelter is full."
   has_moved       | "One of those fish has moved or gone, so they didn't swap."
+  living_together | "Those two fish already share a shelter."
   living_apart    | "A pair has to be two fish that share a shelter."
   too_young       | "A fry can't court until it has had a dinner."
   last_two        | "The tank needs its last two fish."

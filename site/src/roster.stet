@@ -11,7 +11,7 @@ import ./tank { berths }
 pub view Roster() {
   <section class="roster" aria-label="Who eats where">
     if not game.is_murky { <Scale/> }
-    for feeder in 0..game.furniture.feeders.size { <Sitting feeder={feeder}/> }
+    for feeder in 0..game.layout.feeders.size { <Sitting feeder={feeder}/> }
   </section>
 }
 
@@ -37,7 +37,7 @@ fn percent(pitch: Int) -> F64 { (100.0 * height_in_chord(pitch)).round_to(1) }
 
 // The shelters whose fish eat at one feeder.
 view Sitting(feeder: Int) {
-  live shelters = seating.shelters_at(feeder, game.furniture)
+  live shelters = seating.shelters_at(feeder, game.layout)
 
   <div class="sitting">
     <h2>{Piece.feeder(feeder).title()}</h2>
@@ -50,11 +50,11 @@ view Sitting(feeder: Int) {
 }
 
 view Cautions(feeder: Int) {
-  live squeeze = seating.squeeze(seating.diners_at(feeder, game.tank.school, game.furniture))
+  live squeeze = seating.squeeze(seating.diners_at(feeder, game.tank.school, game.layout))
 
   if @squeeze is some(squeeze) { <p class="caution">{squeeze.describe()}</p> }
-  for other in 0..game.furniture.feeders.size {
-    if seating.overhears(feeder, other, game.furniture) {
+  for other in 0..game.layout.feeders.size {
+    if seating.overhears(feeder, other, game.layout) {
       <p class="caution">"Fish here can jam those at {feeder_names[other]}."</p>
     }
   }
@@ -99,7 +99,7 @@ view Row(fish: Fish) {
   live range = fish.voice.range
   live pitch = fish.voice.sounding()
   live is_jammed = game.jams.any(jam => jam.involves(fish.id))
-  live is_courting = game.tank.pairs.any(pair => pair.has(fish.id))
+  live is_courting = game.tank.is_courting(fish.id)
   live is_hungry = fish.appetite == :hungry
 
   <button

@@ -17,7 +17,7 @@ pub view Scope() {
   live drawn = ribbons(ear.tones)
   live is_throbbing = not game.jams.is_empty() or @drawn.any(ribbon => ribbon.throbs())
   live loudest = F64(ear.tones.map(tone => tone.loudness).max() else 1)
-  live lonely = stranded(game.tank.school, game.furniture).map(fish => fish.name())
+  live lonely = stranded(game.tank.school, game.layout).map(fish => fish.name())
 
   <section class="scope" aria-label="Sound of the tank">
     <header>

@@ -30,7 +30,7 @@ pub fn Speaker.set_volume(self, volume: F64) {
 }
 
 // Whether this fish has a channel, which was last set to the pitch and loudness of its tone.
-spec fn Speaker.is_following(self, id: Int, tones: [Tone]) -> Bool {
+spec fn Speaker.is_playing(self, id: Int, tones: [Tone]) -> Bool {
   @channels.get(id) is some(channel) and any tone in tones {
     tone.fish == id and channel.tone.pitch == tone.pitch and channel.tone.loudness == tone.loudness
   }
@@ -39,7 +39,7 @@ spec fn Speaker.is_following(self, id: Int, tones: [Tone]) -> Bool {
 // Makes these the only tones that sound.
 pub fn Speaker.play(edit self, tones: [Tone]) {
   claim every id, _ in @channels { tones.any(tone => tone.fish == id) }
-  claim every tone in tones { @is_following(tone.fish, tones) }
+  claim every tone in tones { @is_playing(tone.fish, tones) }
 
   now = @context.current_time
   for id, channel in @channels {
@@ -49,7 +49,7 @@ pub fn Speaker.play(edit self, tones: [Tone]) {
   @channels.retain((id, _) => tones.any(tone => tone.fish == id))
   for at, tone in tones {
     invariant every id, _ in @channels { tones.any(wanted => wanted.fish == id) }
-    invariant every done in tones[..at] { @is_following(done.fish, tones) }
+    invariant every done in tones[..at] { @is_playing(done.fish, tones) }
 
     if not @channels.has(tone.fish) { @channels[tone.fish] = @start(tone) }
     if edit @channels.get(tone.fish) is some(channel) { channel.follow(tone, now) }

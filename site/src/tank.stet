@@ -162,6 +162,8 @@ pub fn Tank.residents(self, shelter: Int) -> List<Fish> {
   @school.filter(fish => fish.home == shelter)
 }
 
+pub fn Tank.is_courting(self, id: Int) -> Bool { @pairs.any(pair => pair.has(id)) }
+
 pub fn Tank.has_berth(self, shelter: Int) -> Bool {
   0 <= shelter < @layout.shelters.size and @school.count(fish => fish.home == shelter) < berths
 }

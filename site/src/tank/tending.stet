@@ -76,7 +76,7 @@ pub fn Tank.swap(edit self, first_id: Int, second_id: Int) {
   first = @school.find_where(fish => fish.id == first_id) else fail Refusal.no_such_fish
   second = @school.find_where(fish => fish.id == second_id) else fail Refusal.no_such_fish
   (from, to) = (@school[first].home, @school[second].home)
-  if from == to { fail Refusal.has_moved }
+  if from == to { fail Refusal.living_together }
   @part(first_id)
   @part(second_id)
   @school[first].home = to

@@ -35,7 +35,7 @@ test "two fish swap homes and swim to them, which ends just their courtships" {
 
 test "roommates can't swap, and nor can a fish that has gone" {
   var tank = packed_tank()
-  expect tank.swap(0, each(0, 1)) fails Refusal.has_moved
+  expect tank.swap(0, each(0, 1)) fails Refusal.living_together
   expect tank.swap(0, 8) fails Refusal.no_such_fish
   expect tank.swap(8, 0) fails Refusal.no_such_fish
   expect tank == packed_tank()
