@@ -1,6 +1,6 @@
-import test_tabs { BrowserTab, css, open_tab, role, wait }
+import test_tabs { BrowserTab, becomes_true, css, open_tab, role, wait }
 import ./goals { Goal }
-import ./helpers { open_slowly, open_tank }
+import ./helpers { dine, open_slowly, open_tank, send }
 import ./keeper { played }
 
 with test_tabs
@@ -141,4 +141,19 @@ test "every tooltip is on something that the keyboard can reach" {
   tab.click("Cleo")
   expect tab.count(css(".roster [data-tip]")) >= 3
   expect tab.count(css("[data-tip]:not(button)")) == 0
+}
+
+// The keeper may read for any time before sending Cleo, by day or by night.
+test "README.md's first game goes as it's written" {
+  set_time_limit(120s)
+  tab = open_slowly()
+  tab.click("Listen to the tank")
+  expect tab.texts(css(".caution")) == ["Ada, Bo and Cleo have only 2 notes among them (C–E)."]
+  wait(each(1s, 11s, 22s, 41s))
+  send(tab, "Cleo", "Reed")
+  expect becomes_true(15s, () => tab.texts(css(".scope h2")) == ["C major"])
+  expect becomes_true(21s, () => tab.is_enabled("Serve dinner"))
+  dine(tab)
+  expect tab.has_text(css(".news"), "all 4 fish ate.") and tab.is_visible("Start a family")
+  expect tab.is_enabled("Court Dov")
 }
