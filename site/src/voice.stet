@@ -28,9 +28,11 @@ pub data Signal { sender: Int, pitch: Pitch, is_strong: Bool }
 
 // Each fish holds its notes a few hundredths of a hertz off true. Without that, two far-apart fish
 // on one note could cancel each other out for good. There's an accent for each of twenty fish.
+pub type Accent = Int where -6 <= it <= 13
+
+// The type has its own numbers, so that a slip in these can't change which saves are loaded.
 pub const lowest_accent = -6
 pub const highest_accent = 13
-pub type Accent = Int where lowest_accent <= it <= highest_accent
 
 // A random number, which keeps two fish from always doing the same thing at once.
 pub type Whim = Int where 0 <= it < least_patience
